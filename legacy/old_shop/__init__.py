@@ -1,0 +1,1 @@
+"""The shop's old cart. All amounts are whole cents."""
