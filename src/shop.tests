@@ -1,0 +1,38 @@
+const example: [u8] = embed "../examples/shop.json"
+
+// The shop that README.md uses. Other modules' tests share it.
+pub fn tea_shop() -> Shop { Shop.read(example) }
+
+// Returns why the example is refused once one part of it is replaced.
+fn objection(part: Str, replacement: Str) -> Text {
+  _ = Shop.read(example.replace(part, replacement)) catch e { return e.reason }
+  "none"
+}
+
+test "the example is read" {
+  shop = tea_shop()
+  expect shop.products.size == 5 and shop.bundles[0].goods.get("TEA") == 2
+  expect shop.coupons == [
+    Coupon { code: "TENOFF", priority: 2, off: :percent(10) },
+    Coupon { code: "FIVER", priority: 1, off: :amount(5), min_spend: 27 },
+  ]
+}
+
+test "promotions have their own names, and name real products" {
+  expect objection("cuppa", "tea-party") == "there's more than one bundle named tea-party"
+  expect objection("FIVER", "TENOFF") == "there's more than one coupon named TENOFF"
+  expect objection(`"POT": 1`, `"pot": 1`) == "a promotion names pot, which isn't a product"
+  expect objection(`"HONEY": 2`, `"JAM": 2`) == "a promotion names JAM, which isn't a product"
+  expect objection(`"SPOON", "purchase"`, `"FORK", "purchase"`)
+    == "a promotion names FORK, which isn't a product"
+}
+
+test "a value that makes no sense is refused, with where it is" {
+  expect objection("9.00", "-9.00").contains("products[1].price")
+  expect objection("9.00", "9.001").contains("products[1].price")
+  expect objection(`"percent": 10`, `"percent": 101`).contains("coupons[0].off")
+  expect objection(`"TEA": 2`, `"TEA": 0`).contains("bundles[0].goods")
+  expect objection(`{ "HONEY": 2 }`, `{}`).contains("must name a product")
+  expect objection("cuppa", "a cuppa").contains("must be one word")
+  expect objection("min_spend", "minimum").starts_with(`"coupons[1]": line 15`)
+}
