@@ -1,8 +1,8 @@
 """The Python side of legacy.stet. It only translates between Stet's values and the old cart's."""
 from decimal import Decimal
 
-from old_shop import items
-from stet import Line, Refusal, RepeatedSku
+from old_shop import cart, items
+from stet import Bill, Change, Discount, Line, Reduction, Refusal, RepeatedSku
 
 
 def to_cents(amount):
@@ -23,6 +23,10 @@ def refusing(change, *arguments):
         raise Refusal.not_in_cart() from None
     except items.TooLarge:
         raise Refusal.too_large() from None
+    except cart.UnknownCoupon:
+        raise Refusal.unknown_coupon() from None
+    except cart.NotEntered:
+        raise Refusal.not_entered() from None
 
 
 def to_product(product):
@@ -30,13 +34,26 @@ def to_product(product):
     return items.Product(product.sku, to_cents(product.price), bulk_prices)
 
 
-def to_lines(held):
-    return [Line(line.sku, line.quantity, to_money(line.unit_price)) for line in held.lines.values()]
+def to_bundle(bundle):
+    return cart.Bundle(bundle.name, bundle.priority, bundle.goods, to_cents(bundle.price))
+
+
+def to_coupon(coupon):
+    match coupon.off:
+        case Reduction.percent(percent):
+            return cart.Coupon(coupon.code, to_cents(coupon.min_spend), percent=percent)
+        case Reduction.amount(amount):
+            return cart.Coupon(coupon.code, to_cents(coupon.min_spend), amount=to_cents(amount))
 
 
 class Store:
     def __init__(self, shop):
         self.catalog = items.Catalog(map(to_product, shop.products))
+        self.promotions = cart.Promotions(
+            map(to_bundle, shop.bundles),
+            map(to_coupon, shop.coupons),
+            [cart.Gift(gift.sku, gift.purchase) for gift in shop.gifts],
+        )
 
     @staticmethod
     def open(shop):
@@ -47,6 +64,9 @@ class Store:
 
     def no_items(self):
         return Items(self.catalog)
+
+    def empty_cart(self):
+        return OldCart(self.catalog, self.promotions)
 
 
 class Items:
@@ -60,4 +80,29 @@ class Items:
         refusing(self.held.remove, sku, quantity)
 
     def lines(self):
-        return to_lines(self.held)
+        lines = self.held.lines.values()
+        return [Line(line.sku, line.quantity, to_money(line.unit_price)) for line in lines]
+
+
+class OldCart:
+    def __init__(self, catalog, promotions):
+        self.cart = cart.Cart(catalog, promotions)
+
+    def apply(self, change):
+        match change:
+            case Change.add(sku, quantity):
+                refusing(self.cart.add, sku, quantity)
+            case Change.remove(sku, quantity):
+                refusing(self.cart.remove, sku, quantity)
+            case Change.coupon(code):
+                refusing(self.cart.enter_coupon, code)
+            case Change.drop(code):
+                refusing(self.cart.drop_coupon, code)
+
+    def bill(self):
+        total, discounts = self.cart.bill()
+        return Bill(
+            to_money(total),
+            [Discount(name, to_money(amount)) for name, amount in discounts],
+            sorted(gift.sku for gift in self.cart.gifts),
+        )

@@ -7,7 +7,16 @@ pub data Line { sku: Name, quantity: Quantity, unit_price: Amount }
 pub data RepeatedSku { sku: Text }
 
 // Why a change to a cart was refused.
-pub type Refusal = unknown_product | not_in_cart | too_large
+pub type Refusal = unknown_product | not_in_cart | too_large | unknown_coupon | not_entered
+
+// Something that a shopper does. The last two enter and withdraw a coupon's code.
+pub type Change = add(Name, Quantity) | remove(Name, Quantity) | coupon(Name) | drop(Name)
+
+// What one bundle or coupon took off.
+pub data Discount { name: Name, amount: Amount }
+
+// What a cart would charge, and give away. The gifts are sorted.
+pub data Bill { total: Amount, discounts: List<Discount>, gifts: List<Name> }
 
 // A shop, as the old code holds it.
 pub foreign type Store
@@ -15,9 +24,13 @@ pub foreign type Store
 // The old cart's item and price handling, without its promotions.
 pub foreign type Items
 
+// The whole of the old cart.
+pub foreign type OldCart
+
 pub port Legacy {
   Store.open(shop: Shop) -> Store fails RepeatedSku
   Store.no_items(self) -> Items
+  Store.empty_cart(self) -> OldCart
 
   // A change that's refused leaves the items as they were.
   Items.add(edit self, sku: Str, quantity: Quantity) fails Refusal
@@ -25,4 +38,7 @@ pub port Legacy {
 
   // Returns one line for each product, in the order that they arrived.
   Items.lines(self) readonly -> List<Line>
+
+  OldCart.apply(edit self, change: Change) fails Refusal
+  OldCart.bill(self) readonly -> Bill
 }

@@ -1,3 +1,4 @@
+import ./helpers { tea_shop }
 import ./shop { BulkPrice, Product }
 
 fn open_store() -> Store {
@@ -47,4 +48,50 @@ test "a refused change leaves the items alone" {
 test "two SKUs can't differ only by case" {
   products: List<Product> = [Product { sku: "TEA", price: 1 }, Product { sku: "tea", price: 2 }]
   expect Store.open(Shop { products }) fails RepeatedSku { sku: "tea" }
+}
+
+// These pin the old cart's faults, since the command has nothing to find without them.
+fn old_bill(changes: [Change]) -> Bill {
+  var cart = Store.open(tea_shop()).empty_cart()
+  for change in changes { cart.apply(change) }
+  cart.bill()
+}
+
+test "the first bundle to be complete keeps its units" {
+  expect old_bill([:add("POT", 1), :add("TEA", 2), :add("MUG", 1)])
+    == Bill { total: 36, discounts: [Discount { name: "tea-party", amount: 6 }], gifts: [] }
+  expect old_bill([:add("MUG", 1), :add("TEA", 2), :add("POT", 1)])
+    == Bill { total: 40.50, discounts: [Discount { name: "cuppa", amount: 1.50 }], gifts: [] }
+}
+
+test "a bundle only detaches with the last of a product" {
+  two_cuppas: List<Change> = [:add("MUG", 2), :add("TEA", 2)]
+  expect old_bill(two_cuppas + [:remove("TEA", 1)]).total == 19.50  // One tea is in both.
+  expect old_bill(two_cuppas + [:remove("TEA", 2)]).total == 18
+}
+
+test "a coupon waits for its minimum, and then stays" {
+  expect old_bill([:coupon("FIVER"), :add("MUG", 2)]).total == 18
+  expect old_bill([:coupon("FIVER"), :add("MUG", 4), :remove("MUG", 2)]).total == 13
+  expect old_bill([:coupon("FIVER"), :add("MUG", 4), :drop("FIVER")]).total == 36
+}
+
+test "coupons stack in the order that they attached" {
+  expect old_bill([:add("MUG", 4), :coupon("TENOFF"), :coupon("FIVER")]).total == 27.40
+  expect old_bill([:add("MUG", 4), :coupon("FIVER"), :coupon("TENOFF")]).total == 27.90
+}
+
+test "a gift outlasts part of its purchase" {
+  expect old_bill([:add("HONEY", 2), :remove("HONEY", 1)]).gifts == ["SPOON"]
+  expect old_bill([:add("HONEY", 2), :remove("HONEY", 2)]).gifts.is_empty()
+}
+
+test "the old cart drops half a cent, and wants more than the minimum" {
+  expect old_bill([:add("HONEY", 1), :coupon("TENOFF")]).total == 5.63
+  expect old_bill([:add("MUG", 3), :coupon("FIVER")]).total == 27
+}
+
+test "a coupon has to exist to be entered, and be entered to be dropped" {
+  expect old_bill([:coupon("FREE")]) fails :unknown_coupon
+  expect old_bill([:drop("FIVER")]) fails :not_entered
 }

@@ -1,11 +1,8 @@
-const example: [u8] = embed "../examples/shop.json"
-
-// The shop that README.md uses. Other modules' tests share it.
-pub fn tea_shop() -> Shop { Shop.read(example) }
+import ./helpers { example_shop, tea_shop }
 
 // Returns why the example is refused once one part of it is replaced.
 fn objection(part: Str, replacement: Str) -> Text {
-  _ = Shop.read(example.replace(part, replacement)) catch e { return e.reason }
+  _ = Shop.read(example_shop.replace(part, replacement)) catch e { return e.reason }
   "none"
 }
 

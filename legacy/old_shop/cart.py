@@ -1,0 +1,151 @@
+"""The old cart, which attaches promotions as items arrive and only partly detaches them.
+
+Its faults are what the command looks for, so don't mend them. HISTORY marks each one that makes a
+bill depend on how the cart was filled, and ORDINARY each one that's the same for every shopper.
+"""
+from collections import Counter, defaultdict
+from dataclasses import dataclass
+
+from .items import Items
+
+
+class UnknownCoupon(Exception):
+    pass
+
+
+class NotEntered(Exception):
+    pass
+
+
+@dataclass
+class Bundle:
+    name: str
+    priority: int
+    goods: dict  # quantities by SKU
+    price: int
+
+
+@dataclass
+class Coupon:
+    code: str
+    min_spend: int
+    percent: int = 0
+    amount: int = 0
+
+
+@dataclass(eq=False)
+class Gift:
+    sku: str
+    purchase: dict  # quantities by SKU
+
+
+class Promotions:
+    """A shop's promotions, by the SKU or code that sets them off."""
+
+    def __init__(self, bundles, coupons, gifts):
+        self.coupons = {coupon.code: coupon for coupon in coupons}
+        self.bundles = defaultdict(list)
+        self.gifts = defaultdict(list)
+        for bundle in sorted(bundles, key=lambda bundle: (-bundle.priority, bundle.name)):
+            for sku in bundle.goods:
+                self.bundles[sku].append(bundle)
+        for gift in gifts:
+            for sku in gift.purchase:
+                self.gifts[sku].append(gift)
+
+
+class Cart:
+    def __init__(self, catalog, promotions):
+        self.items = Items(catalog)
+        self.promotions = promotions
+        self.bundles = []  # of (bundle, times, saving)
+        self.bundled = Counter()  # units that are spoken for, by SKU
+        self.waiting_coupons = {}  # by code
+        self.coupons = {}  # by code, in the order that they attached
+        self.gifts = {}  # for each gift, the SKU whose arrival earned it
+
+    def add(self, sku, quantity):
+        sku = self.items.add(sku, quantity)
+        self._attach_bundles(sku)
+        self._attach_coupons()
+        self._attach_gifts(sku)
+
+    def remove(self, sku, quantity):
+        sku = self.items.remove(sku, quantity)
+        left = self.items.quantity(sku)
+        # HISTORY: nothing is detached while any of the product is left, so one unit can go on
+        # counting toward several bundles. And coupons aren't looked at again at all.
+        self.bundled[sku] = min(self.bundled[sku], left)
+        if left == 0:
+            self._detach_bundles(sku)
+            # HISTORY: a gift only leaves with the product that arrived last.
+            self.gifts = {gift: earner for gift, earner in self.gifts.items() if earner != sku}
+
+    def enter_coupon(self, code):
+        if code not in self.promotions.coupons:
+            raise UnknownCoupon(code)
+        if code not in self.coupons:
+            self.waiting_coupons[code] = self.promotions.coupons[code]
+            self._attach_coupons()
+
+    def drop_coupon(self, code):
+        if not (self.coupons.pop(code, None) or self.waiting_coupons.pop(code, None)):
+            raise NotEntered(code)
+
+    def bill(self):
+        """Returns the total, and each discount as (name, amount)."""
+        total = self.items.subtotal
+        discounts = []
+
+        def take_off(name, amount):
+            nonlocal total
+            if amount := min(amount, total):
+                total -= amount
+                discounts.append((name, amount))
+
+        savings = Counter()
+        for bundle, _, saving in self.bundles:
+            savings[bundle.name] += saving
+        for name, saving in savings.items():
+            take_off(name, saving)
+        # HISTORY: coupons stack in the order that they attached.
+        for coupon in self.coupons.values():
+            # ORDINARY: a fraction of a cent is dropped, and not rounded.
+            take_off(coupon.code, coupon.amount + total * coupon.percent // 100)
+        return total, discounts
+
+    def _attach_bundles(self, sku):
+        # HISTORY: the first bundle to be complete keeps its units, even if a better one could use
+        # them later, and keeps its saving, even if a bulk price starts or stops.
+        for bundle in self.promotions.bundles[sku]:
+            goods = bundle.goods.items()
+            times = min((self.items.quantity(each) - self.bundled[each]) // n for each, n in goods)
+            if times == 0:
+                continue
+            saving = sum(self.items.lines[each].unit_price * n for each, n in goods) - bundle.price
+            if saving > 0:
+                self.bundles.append((bundle, times, saving * times))
+                for each, n in goods:
+                    self.bundled[each] += n * times
+
+    def _detach_bundles(self, sku):
+        # HISTORY: the units that this frees aren't offered to other bundles.
+        kept = []
+        for bundle, times, saving in self.bundles:
+            if sku not in bundle.goods:
+                kept.append((bundle, times, saving))
+                continue
+            for each, n in bundle.goods.items():
+                self.bundled[each] = max(self.bundled[each] - n * times, 0)
+        self.bundles = kept
+
+    def _attach_coupons(self):
+        for code, coupon in list(self.waiting_coupons.items()):
+            # ORDINARY: spending exactly the minimum isn't enough.
+            if self.items.subtotal > coupon.min_spend:
+                self.coupons[code] = self.waiting_coupons.pop(code)
+
+    def _attach_gifts(self, sku):
+        for gift in self.promotions.gifts[sku]:
+            if all(self.items.quantity(each) >= n for each, n in gift.purchase.items()):
+                self.gifts.setdefault(gift, sku)
