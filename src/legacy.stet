@@ -1,7 +1,6 @@
 // The way into the old Python cart, which is in legacy/. legacy.py answers the port.
+import ./basket { Line }
 import ./shop { Amount, Name, Quantity, Shop }
-
-pub data Line { sku: Name, quantity: Quantity, unit_price: Amount }
 
 // Two products' SKUs differ only by case, or not at all.
 pub data RepeatedSku { sku: Text }
