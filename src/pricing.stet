@@ -1,0 +1,129 @@
+// The new promotion logic. It works out a receipt afresh from a basket, and remembers nothing.
+import ./basket { Basket, Line, includes }
+import ./shop { Amount, Bundle, Goods, Money, Shop }
+
+pub data Row {
+  line: Line,
+  bundled: Int = 0,  // how many of its units are in bundles
+  discount: Money = 0,
+}
+
+pub data BundleUse { bundle: Bundle, times: Int, saving: Amount }
+
+pub type Receipt { pub readonly rows: List<Row>, pub readonly bundles: List<BundleUse> = [] }
+  // The line discounts add up to what the promotions saved.
+  claim @rows.sum(row => row.discount.units) == @bundles.sum(use => use.saving.units)
+
+  // No discount raises a price, or takes off more than its line costs.
+  claim every row in @rows {
+    0 <= row.discount.units <= row.line.unit_price.units * row.line.quantity
+  }
+
+  // No unit counts toward two bundles.
+  claim every row in @rows {
+    row.bundled == @bundles.sum(use => use.times * units_wanted(use.bundle.goods, row.line.sku))
+      and 0 <= row.bundled <= row.line.quantity
+  }
+
+pub fn Receipt.subtotal(self) -> Money { @rows.sum(row => row.line.cost()) }
+
+pub fn Receipt.discount(self) -> Money {
+  claim result.units == @rows.sum(row => row.discount.units)
+
+  @bundles.sum(use => use.saving)
+}
+
+pub fn Receipt.total(self) -> Money { @subtotal() - @discount() }
+
+pub fn price(shop: Shop, basket: Basket) -> Receipt {
+  claim result.has_lines(basket.lines)
+  claim every use in result.bundles { use.times >= 1 and includes(basket.lines, use.bundle.goods) }
+
+  var receipt = Receipt { rows: basket.lines.map(line => Row { line }) }
+  bundles = shop.bundles.filter(bundle => basket.holds(bundle.goods))
+  for bundle in bundles.sorted_by(bundle => rank(bundle.priority, bundle.name)) {
+    invariant every use in receipt.bundles {
+      use.times >= 1 and includes(basket.lines, use.bundle.goods)
+    }
+
+    receipt.apply_bundle(bundle)
+  }
+
+  receipt
+}
+
+spec fn Receipt.has_lines(self, lines: [Line]) -> Bool {
+  @rows.size == lines.size and every at in 0..lines.size { @rows[at].line == lines[at] }
+}
+
+// Higher priorities sort first. Names break ties, so the order in the shop's file doesn't count.
+fn rank(priority: Int, name: Str) -> (i128, Str) { (-i128(priority), name) }
+
+fn units_wanted(goods: Goods, sku: Str) -> Int { goods.get(sku) else 0 }
+
+spec fn Receipt.only_bundled_units_are_discounted(self) -> Bool {
+  every row in @rows {
+    row.discount.units <= row.line.unit_price.units * row.bundled
+  }
+}
+
+// Uses the bundle as many times as the free units allow, unless it would save nothing.
+fn Receipt.apply_bundle(edit self, bundle: Bundle) {
+  proved require @only_bundled_units_are_discounted()
+  claim @only_bundled_units_are_discounted()
+
+  times = times_possible(@rows, bundle.goods)
+  if times == 0 { return }
+
+  units = @rows.map(row => times * units_wanted(bundle.goods, row.line.sku))
+  cents = List.filled_by(@rows.size, at => @rows[at].line.unit_price.units * units[at])
+  price_apart = Money.units(cents.sum())
+
+  // A price that overflows is more than any basket costs.
+  price_together = bundle.price.mul_div(times, 1, :down) else return
+  if price_apart <= price_together { return }
+
+  saving = price_apart - price_together
+  shares = share_out(saving, cents)
+  @rows = List.filled_by(@rows.size, at => Row {
+    line: @rows[at].line,
+    bundled: @rows[at].bundled + units[at],
+    discount: @rows[at].discount + shares[at],
+  })
+
+  @bundles.push(BundleUse { bundle, times, saving })
+}
+
+// Every one of the goods has to have a row.
+fn times_possible(rows: [Row], goods: Goods) -> Int {
+  proved require every row in rows { row.bundled <= row.line.quantity }
+  claim result >= 0
+  claim every row in rows {
+    row.bundled + result * units_wanted(goods, row.line.sku) <= row.line.quantity
+  }
+
+  var times: Int? = none
+  for at, row in rows {
+    invariant (times else 0) >= 0
+    invariant every done in rows[..at] {
+      if goods.get(done.line.sku) is some(wanted) {
+        times is some(most) and done.bundled + most * wanted <= done.line.quantity
+      }
+    }
+
+    wanted = goods.get(row.line.sku) else continue
+    possible = (row.line.quantity - row.bundled) / wanted
+    times = min(times else possible, possible)
+  }
+
+  times else panic("the basket holds the bundle's goods")
+}
+
+// Divides a saving among lines, in proportion to the cents that it applies to on each.
+fn share_out(saving: Money, cents: [Int]) -> List<Money> {
+  proved require 0 < saving.units <= cents.sum(), every each in cents { each >= 0 }
+  claim result.size == cents.size and result.sum(share => share.units) == saving.units
+  claim every at in 0..cents.size { 0 <= result[at].units <= cents[at] }
+
+  saving.split_by_weights(cents) else panic("a saving comes out of something")
+}
