@@ -1,6 +1,6 @@
 // The new promotion logic. It works out a receipt afresh from a basket, and remembers nothing.
 import ./basket { Basket, Line, includes }
-import ./shop { Amount, Bundle, Goods, Money, Shop }
+import ./shop { Amount, Bundle, Coupon, Gift, Goods, Money, Name, Shop }
 
 pub data Row {
   line: Line,
@@ -10,9 +10,17 @@ pub data Row {
 
 pub data BundleUse { bundle: Bundle, times: Int, saving: Amount }
 
-pub type Receipt { pub readonly rows: List<Row>, pub readonly bundles: List<BundleUse> = [] }
+pub data CouponUse { coupon: Coupon, saving: Amount }
+
+pub type Receipt {
+  pub readonly rows: List<Row>,
+  pub readonly bundles: List<BundleUse> = [],
+  pub readonly coupons: List<CouponUse> = [],
+  pub readonly gifts: List<Name>,  // sorted
+}
   // The line discounts add up to what the promotions saved.
-  claim @rows.sum(row => row.discount.units) == @bundles.sum(use => use.saving.units)
+  claim @rows.sum(row => row.discount.units)
+    == @bundles.sum(use => use.saving.units) + @coupons.sum(use => use.saving.units)
 
   // No discount raises a price, or takes off more than its line costs.
   claim every row in @rows {
@@ -30,7 +38,7 @@ pub fn Receipt.subtotal(self) -> Money { @rows.sum(row => row.line.cost()) }
 pub fn Receipt.discount(self) -> Money {
   claim result.units == @rows.sum(row => row.discount.units)
 
-  @bundles.sum(use => use.saving)
+  @bundles.sum(use => use.saving) + @coupons.sum(use => use.saving)
 }
 
 pub fn Receipt.total(self) -> Money { @subtotal() - @discount() }
@@ -39,7 +47,16 @@ pub fn price(shop: Shop, basket: Basket) -> Receipt {
   claim result.has_lines(basket.lines)
   claim every use in result.bundles { use.times >= 1 and includes(basket.lines, use.bundle.goods) }
 
-  var receipt = Receipt { rows: basket.lines.map(line => Row { line }) }
+  // A gift is there exactly when its purchase is.
+  claim every sku: Name {
+    result.gifts.has(sku) == is_earned(sku, shop.gifts, basket.lines)
+  }
+
+  var receipt = Receipt {
+    rows: basket.lines.map(line => Row { line }),
+    gifts: gifts_earned(shop.gifts, basket),
+  }
+
   bundles = shop.bundles.filter(bundle => basket.holds(bundle.goods))
   for bundle in bundles.sorted_by(bundle => rank(bundle.priority, bundle.name)) {
     invariant every use in receipt.bundles {
@@ -47,6 +64,13 @@ pub fn price(shop: Shop, basket: Basket) -> Receipt {
     }
 
     receipt.apply_bundle(bundle)
+  }
+
+  subtotal = basket.subtotal()
+  coupons =
+    shop.coupons.filter(coupon => basket.coupons.has(coupon.code) and subtotal >= coupon.min_spend)
+  for coupon in coupons.sorted_by(coupon => rank(coupon.priority, coupon.code)) {
+    receipt.apply_coupon(coupon)
   }
 
   receipt
@@ -117,6 +141,34 @@ fn times_possible(rows: [Row], goods: Goods) -> Int {
   }
 
   times else panic("the basket holds the bundle's goods")
+}
+
+// Takes the coupon off what's left to pay, after the promotions that came before it.
+fn Receipt.apply_coupon(edit self, coupon: Coupon) {
+  cents = @rows.map(row => row.line.cost().units - row.discount.units)
+  to_pay = Money.units(cents.sum())
+  saving = match coupon.off {
+    :percent(percent) =>
+      to_pay.mul_div(percent, 100, :half_up) else panic("a part fits if the whole does")
+    :amount(amount) => min(amount, to_pay)
+  }
+
+  if saving == 0 { return }
+
+  shares = share_out(saving, cents)
+  @rows =
+    List.filled_by(@rows.size, at => Row { ..@rows[at], discount: @rows[at].discount + shares[at] })
+  @coupons.push(CouponUse { coupon, saving })
+}
+
+spec fn is_earned(sku: Name, gifts: [Gift], lines: [Line]) -> Bool {
+  any gift in gifts { gift.sku == sku and includes(lines, gift.purchase) }
+}
+
+fn gifts_earned(gifts: [Gift], basket: Basket) -> List<Name> {
+  claim every sku: Name { result.has(sku) == is_earned(sku, gifts, basket.lines) }
+
+  gifts.filter(gift => basket.holds(gift.purchase)).map(gift => gift.sku).sorted()
 }
 
 // Divides a saving among lines, in proportion to the cents that it applies to on each.

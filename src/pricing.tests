@@ -48,3 +48,33 @@ test "names break a tie in priority" {
 }
 
 expect receipt_for([]).total() == 0
+
+test "coupons go by priority, after bundles" {
+  // 42.00, less 6.00 for the bundle, less 10%, less 5.00.
+  receipt = receipt_for([("MUG", 1), ("TEA", 2), ("POT", 1)], ["FIVER", "TENOFF"])
+  expect receipt.coupons.map(use => use.saving) == [3.60, 5.00] and receipt.total() == 27.40
+  expect receipt.rows.map(row => row.discount) == [2.15, 9.05, 3.40]
+}
+
+test "the minimum spend is enough, and is counted before discounts" {
+  expect receipt_for([("MUG", 3)], ["FIVER"]).total() == 22
+  expect receipt_for([("MUG", 2), ("TEA", 2)], ["FIVER"]).total() == 19
+  expect receipt_for([("MUG", 2), ("TEA", 1)], ["FIVER"]).coupons.is_empty()
+}
+
+test "half a cent goes to the shopper" {
+  expect receipt_for([("HONEY", 1)], ["TENOFF"]).total() == 5.62
+}
+
+test "a coupon takes no more than is left to pay" {
+  var shop = tea_shop()
+  shop.coupons[0].off = :amount(1000)
+  receipt = receipt_for([("POT", 1), ("TEA", 2)], ["TENOFF", "FIVER"], shop)
+  expect receipt.total() == 0 and receipt.coupons.map(use => use.saving) == [27]
+  expect receipt_for([], ["TENOFF"], shop).coupons.is_empty()
+}
+
+test "a gift needs its whole purchase, and is given once" {
+  expect receipt_for([("HONEY", 1)]).gifts.is_empty()
+  expect receipt_for([("HONEY", each(2, 4))]).gifts == ["SPOON"]
+}
