@@ -7,15 +7,13 @@ pub fn Line.cost(self) -> Amount { @unit_price * @quantity }
 
 // Both lists are sorted, which is what forgets the order of arrival.
 pub type Basket { pub readonly lines: List<Line>, pub readonly coupons: List<Name> }
-  claim @lines.all_distinct(line => line.sku)
+  claim @lines.strictly_sorted((a, b) => a.sku < b.sku) and @coupons.is_sorted()
 
 // Returns none if a product has two lines.
 pub fn Basket.of(lines: [Line], coupons: [Name]) -> Basket? {
   claim (result is not none) == lines.all_distinct(line => line.sku)
   claim if result is some(basket) {
-    is_permutation(basket.lines, lines)
-      and basket.coupons == coupons.sorted()
-      and basket.lines.strictly_sorted((a, b) => a.sku < b.sku)
+    is_permutation(basket.lines, lines) and is_permutation(basket.coupons, coupons)
   }
 
   sorted = lines.sorted_by(line => line.sku[..])
@@ -26,24 +24,12 @@ pub fn Basket.of(lines: [Line], coupons: [Name]) -> Basket? {
   Basket { lines: sorted, coupons: coupons.sorted() }
 }
 
-pub proof fn order_is_forgotten(
-  lines: [Line],
-  coupons: [Name],
-  other_lines: [Line],
-  other_coupons: [Name],
-) {
-  require is_permutation(lines, other_lines), is_permutation(coupons, other_coupons)
-  claim identical(Basket.of(lines, coupons), Basket.of(other_lines, other_coupons))
+pub proof fn order_is_forgotten(one: Basket, other: Basket) {
+  require is_permutation(one.lines, other.lines), is_permutation(one.coupons, other.coupons)
+  claim identical(one, other)
 
-  permutation_distinct(lines, other_lines, line => line.sku)
-  if Basket.of(lines, coupons) is some(one)
-      and Basket.of(other_lines, other_coupons) is some(other) {
-    permutation_transitive(one.lines, lines, other_lines)
-    permutation_transitive(one.lines, other_lines, other.lines)
-    permutation_sorted(one.lines, other.lines, (a, b) => a.sku < b.sku)
-    prove identical(one.coupons, other.coupons)
-    prove identical(one, other)
-  }
+  permutation_sorted(one.lines, other.lines, (a, b) => a.sku < b.sku)
+  permutation_sorted(one.coupons, other.coupons, (a, b) => a < b)
 }
 
 // The old item handling refuses any change that would make this overflow.

@@ -1,0 +1,123 @@
+import ./helpers { Move, ShopSketch, tea_shop }
+import ./shop { Money }
+
+// A slow, plain cart that handles one unit at a time, and uses neither Python nor pricing.
+type Model { units: List<Text> = [], codes: Set<Text> = Set() }
+
+// Returns false if the change should be refused.
+fn Model.apply(edit self, change: Change) -> Bool {
+  match change {
+    :add(sku, quantity) => for _ in 0..quantity { @units.push(sku) }
+    :remove(sku, quantity) => return take_units(edit @units, sku, quantity)
+    :coupon(code) => { _ = @codes.add(code) }
+    :drop(code) => return @codes.swap_remove(code)
+  }
+
+  true
+}
+
+fn take_units(edit units: List<Text>, sku: Str, quantity: Int) -> Bool {
+  if units.count(unit => unit == sku) < quantity { return false }
+  for _ in 0..quantity {
+    _ = units.remove(units.find_where(unit => unit == sku) else panic("it was counted"))
+  }
+
+  true
+}
+
+fn Model.cents_each(self, shop: Shop, sku: Str) -> Int {
+  product = shop.products.first_where(product => product.sku == sku) else panic("it's sold")
+  var lowest = product.price
+  for bulk in product.bulk {
+    if @units.count(unit => unit == sku) >= bulk.at_least { lowest = min(lowest, bulk.price) }
+  }
+
+  lowest.units
+}
+
+fn Model.bill(self, shop: Shop) -> Bill {
+  subtotal = @units.sum(sku => @cents_each(shop, sku))
+  var total = subtotal, free = @units, discounts = List<Discount>(), gifts = List<Name>()
+  for bundle in shop.bundles.sorted_by(bundle => (-bundle.priority, bundle.name[..])) {
+    before = total
+    loop {
+      var rest = free, apart = 0, is_complete = true
+      for sku, quantity in bundle.goods {
+        if not take_units(edit rest, sku, quantity) { is_complete = false }
+        apart += quantity * @cents_each(shop, sku)
+      }
+
+      if not is_complete or apart <= bundle.price.units { break }
+      free = rest
+      total -= apart - bundle.price.units
+    }
+
+    if total < before {
+      discounts.push(Discount { name: bundle.name, amount: Money.units(before - total) })
+    }
+  }
+
+  for coupon in shop.coupons.sorted_by(coupon => (-coupon.priority, coupon.code[..])) {
+    if not @codes.has(coupon.code) or subtotal < coupon.min_spend.units { continue }
+    off = match coupon.off {
+      :percent(percent) => (total * percent + 50) / 100
+      :amount(amount) => min(amount.units, total)
+    }
+
+    total -= off
+    if off > 0 {
+      discounts.push(Discount { name: coupon.code, amount: Money.units(off) })
+    }
+  }
+
+  for gift in shop.gifts {
+    if gift.purchase.all((sku, quantity) => @units.count(unit => unit == sku) >= quantity) {
+      gifts.push(gift.sku)
+    }
+  }
+
+  Bill { total: Money.units(total), discounts, gifts: gifts.sorted() }
+}
+
+test "the cart agrees with the model after every change" (sketch: ShopSketch, moves: List<Move>) {
+  shop = sketch.shop()
+  store = Store.open(shop)
+  var cart = Cart.new(shop, store), model = Model {}
+  for move in moves {
+    if model.apply(move.change()) {
+      cart.apply(move.change())
+    } else {
+      expect cart.apply(move.change()) fails :not_in_cart | :not_entered
+    }
+
+    expect cart.bill() == model.bill(shop)
+  }
+}
+
+test "without promotions, both carts charge the same" (sketch: ShopSketch, moves: List<Move>) {
+  shop = Shop { products: sketch.shop().products }
+  store = Store.open(shop)
+  var cart = Cart.new(shop, store), old_cart = store.empty_cart()
+  for move in moves {
+    cart.apply(move.change()) catch refusal {
+      expect old_cart.apply(move.change()) fails refusal
+      continue
+    }
+
+    old_cart.apply(move.change())
+    expect cart.bill() == old_cart.bill()
+  }
+}
+
+test "bundles, coupons and gifts leave with what earned them" {
+  shop = tea_shop()
+  store = Store.open(shop)
+  var cart = Cart.new(shop, store)
+  changes: List<Change> = [:coupon("FIVER"), :add("POT", 1), :add("TEA", 2), :add("HONEY", 2)]
+  for change in changes { cart.apply(change) }
+  expect cart.bill().total == 34.50 and cart.bill().gifts == ["SPOON"]
+
+  cart.apply(:remove("HONEY", 1))
+  cart.apply(:remove("POT", 1))
+  expect cart.bill() == Bill { total: 15.25, discounts: [], gifts: [] }
+}
