@@ -1,0 +1,102 @@
+import ./helpers { Move, ShopSketch, tea_shop }
+import ./sessions { line_for, read_sessions }
+
+// Replays a session in the tea shop. Its lines are separated by commas, and numbered from 2.
+fn replayed(lines: Str) -> Finding {
+  shop = tea_shop()
+  store = Store.open(shop)
+  replay(shop, store, read_sessions("session s\n" + lines.replace(",", "\n"))[0])
+}
+
+test "the carts agree where no promotions compete" {
+  finding = replayed(each("", "add 1 MUG, add 1 TEA, coupon TENOFF", "add 2 HONEY"))
+  expect finding.verdict == :agree and finding.parting_step() is none
+}
+
+test "rounding and the minimum spend are ordinary mismatches" {
+  finding = replayed(each("add 1 HONEY, coupon TENOFF", "add 3 MUG, coupon FIVER"))
+  expect finding.verdict == :ordinary and finding.witness is none
+}
+
+test "the order of arrival is history, for the lucky shopper too" {
+  unlucky = replayed("add 1 MUG, add 2 TEA, add 1 POT")
+  expect unlucky.verdict == :history and unlucky.witness?.bill.total == 36
+  expect (unlucky.orders_that_differ, unlucky.orders_tried) == (4, 6)
+
+  lucky = replayed("add 1 POT, add 2 TEA, add 1 MUG")
+  expect lucky.verdict == :history and lucky.witness?.bill.total == 40.50
+  expect lucky.old_bill == lucky.new_bill
+}
+
+test "what a removal or a bulk price leaves behind is history" {
+  finding = replayed(
+    each(
+      "add 2 MUG, add 2 TEA, remove 1 TEA",
+      "add 4 MUG, coupon FIVER, remove 2 MUG",
+      "add 2 HONEY, remove 1 HONEY",
+      "add 1 MUG, add 1 TEA, add 4 TEA",
+    )
+  )
+  expect finding.verdict == :history and finding.orders_that_differ == finding.orders_tried
+  expect finding.witness?.bill == finding.new_bill
+}
+
+expect replayed("add 2 HONEY, remove 1 HONEY, coupon TENOFF").verdict == :both
+
+test "a mismatch that heals before checkout doesn't count" {
+  healed = "add 2 HONEY, remove 1 HONEY, remove 1 HONEY"
+  expect replayed(healed).verdict == :agree
+  expect replayed("{healed}, add 3 MUG, coupon FIVER").parting_step()?.line_number == 6
+}
+
+test "history is found in a basket that has too many orders to try" {
+  finding = replayed(
+    "add 1 POT, add 2 TEA, add 1 MUG, add 1 HONEY, add 1 SPOON, coupon TENOFF, coupon FIVER"
+  )
+  expect finding.verdict.depends_on_history and finding.orders_tried == 14
+}
+
+expect replayed("add 1 TEA, remove 2 TEA") fails RefusedStep {
+  refusal: :not_in_cart,
+  step: Step { line_number: 3, .. },
+}
+
+test "twins have the same basket and coupons, and different deals" {
+  findings = [
+    "add 1 HONEY",
+    "add 1 MUG",
+    "add 1 HONEY, coupon TENOFF",
+    "add 2 honey, remove 1 honey",
+    "add 2 MUG, remove 1 MUG",
+  ].map(lines => replayed(lines))
+  expect unequal_twins(findings) == [[0, 3]]
+}
+
+// Leaves out the moves that a cart would refuse.
+fn session_of(shop: Shop, store: Store, changes: [Change]) -> Session {
+  var cart = Cart.new(shop, store), session = Session { name: "s" }
+  for line_number, change in changes {
+    cart.apply(change) catch _ { continue }
+    session.steps.push(Step { line_number, change })
+  }
+
+  session
+}
+
+test "a witness can be replayed, to the same basket and new bill, and another old one" (
+  sketch: ShopSketch,
+  moves: List<Move>,
+) {
+  shop = sketch.shop()
+  store = Store.open(shop)
+  finding = replay(shop, store, session_of(shop, store, moves.map(move => move.change())))
+  expect finding.verdict.depends_on_history == (finding.witness is not none)
+  witness = finding.witness else return
+
+  text = "session w\n" + witness.changes.map(change => line_for(change)).join("\n")
+  other = replay(shop, store, read_sessions(text)[0])
+  expect other.basket == finding.basket and other.receipt == finding.receipt
+  expect other.old_bill == witness.bill
+  expect (other.old_bill.total, other.old_bill.gifts)
+    != (finding.old_bill.total, finding.old_bill.gifts)
+}
