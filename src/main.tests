@@ -1,0 +1,81 @@
+// These tests run the real main, and the real Python, on a simulated machine.
+import server/scenarios { CommandResult, run_command, write_file }
+import ./helpers { example_shop }
+
+const example_sessions: [u8] = embed "../examples/sessions.txt"
+const example_report: [u8] = embed "../examples/report.txt"
+
+fn with_tool(scene: fn()) {
+  scenarios.run(
+    main,
+    autostart: false,
+    files: [("shop", example_shop), ("sessions", example_sessions)],
+    scene,
+  )
+}
+
+fn refused(message: Str) -> CommandResult {
+  CommandResult { exit_code: 2, stderr: "cart: {message}\n" }
+}
+
+test "the example has every verdict" with scenarios {
+  with_tool(() => {
+    expect run_command("shop sessions")
+      == CommandResult { exit_code: 1, stdout: example_report.utf8_lossy() }
+  })
+}
+
+test "carts that agree get only a summary" with scenarios {
+  with_tool(() => {
+    expect run_command("shop -", input: "session ann\nadd 1 TEA\n")
+      == CommandResult { stdout: "1 session: agree 1, ordinary 0, history 0, both 0\n" }
+    expect run_command("shop -", input: "")
+      == CommandResult { stdout: "0 sessions: agree 0, ordinary 0, history 0, both 0\n" }
+  })
+}
+
+test "a report says when its orders were only a sample" with scenarios {
+  with_tool(() => {
+    input = "session ann\nadd 1 POT\nadd 2 TEA\nadd 1 MUG\nadd 1 HONEY\nadd 1 SPOON\ncoupon TENOFF\ncoupon FIVER"
+    expect run_command("shop -", input: input).stdout.contains("of 14 sampled orders")
+  })
+}
+
+test "a step that can't be taken stops the run" with scenarios {
+  (line, reason) = each(
+    ("add 1 CAKE", "the shop has no such product"),
+    ("remove 1 TEA", "the cart doesn't have that many"),
+    ("add 9223372036854775807 TEA", "the cart can't count that high"),
+    ("coupon fiver", "the shop has no such coupon"),
+    ("drop FIVER", "that coupon hasn't been entered"),
+  )
+  with_tool(() => {
+    expect run_command("shop -", input: "session ann\n{line}")
+      == refused("line 2: {line}: {reason}")
+  })
+}
+
+test "files that can't be used are refused" with scenarios {
+  with_tool(() => {
+    expect run_command("nothing sessions") == refused("nothing: no such file or folder")
+    expect run_command("shop nothing") == refused("nothing: no such file or folder")
+    expect run_command("shop -", input: "add 1 TEA") == refused("line 1: expected `session NAME`")
+
+    write_file("latin", concat(["session ", [0xe9]]))
+    expect run_command("shop latin") == refused("the sessions aren't UTF-8")
+
+    write_file(
+      "twice",
+      example_shop.replace(
+        `"sku": "SPOON", "price"`,
+        `"sku": "pot", "price": 1 }, { "sku": "SPOON", "price"`,
+      ),
+    )
+    expect run_command("twice sessions")
+      == refused("twice: there's more than one product named pot")
+
+    write_file("unsold", example_shop.replace(`"HONEY": 2`, `"JAM": 2`))
+    expect run_command("unsold sessions")
+      == refused("unsold: a promotion names JAM, which isn't a product")
+  })
+}

@@ -1,0 +1,95 @@
+// Puts the findings into words.
+import unicode
+import ./basket { Basket }
+import ./legacy { Bill }
+import ./orders { tries_every_order }
+import ./replay { Finding, unequal_twins }
+import ./sessions { line_for }
+import ./verdicts { Verdict }
+
+table heading(verdict: Verdict) -> Str {
+  :history  => "Depends on history"
+  :both     => "Depends on history, and mismatches in every order tried"
+  :ordinary => "Ordinary mismatch"
+  :agree    => "The carts agree"
+}
+
+pub fn report(findings: [Finding]) -> Text {
+  var text = ""
+  for verdict in [Verdict.history, :both, :ordinary] {
+    entries =
+      findings.filter_map(finding => if finding.verdict == verdict { entry(finding) } else { none })
+    text += section(heading(verdict), entries)
+  }
+
+  twins = unequal_twins(findings).map(group => twins_entry(findings, group))
+  text + section("Same basket, different deals from the old cart", twins) + summary(findings)
+}
+
+fn section(title: Str, entries: [Text]) -> Text {
+  if entries.is_empty() { "" } else { "== {title} ==\n\n{entries.join("\n")}\n" }
+}
+
+fn entry(finding: Finding) -> Text {
+  var rows: List<List<Text>> = [
+    bill_row("old", finding.old_bill),
+    bill_row("new", finding.new_bill),
+  ]
+  if finding.witness is some(witness) { rows.push(bill_row("old, refilled", witness.bill)) }
+
+  var text = "{finding.name}: {contents(finding.basket)}\n"
+  text += indented(unicode.format_table(rows, [:left, :right]))
+  if finding.parting_step() is some(step) {
+    text += "  The carts disagree from line {step.line_number} on: {line_for(step.change)}\n"
+  }
+
+  text + "  {evidence(finding)}\n"
+}
+
+fn evidence(finding: Finding) -> Text {
+  entries = finding.basket.lines.size + finding.basket.coupons.size
+  orders = if tries_every_order(entries) { "possible" } else { "sampled" }
+  count = "{finding.orders_that_differ} of {finding.orders_tried} {orders} orders"
+  witness = finding.witness else return "Refilling changes the old deal in {count}."
+
+  // An empty basket has nothing to be refilled with.
+  steps = witness.changes.map(change => line_for(change)).join(", ")
+  "Refilling changes the old deal in {count}, as in: {if entries == 0 { "a new cart" } else { steps }}"
+}
+
+fn bill_row(label: Str, bill: Bill) -> List<Text> {
+  reasons = bill.discounts.map(discount => "{discount.name} -{discount.amount}") + free(bill)
+  [label, "{bill.total}", reasons.join(", ")]
+}
+
+fn twins_entry(findings: [Finding], group: [Int]) -> Text {
+  var names_by_deal = Map<Text, List<Text>>()
+  for at in group {
+    names_by_deal.get_or_insert(deal(findings[at].old_bill), []).push(findings[at].name)
+  }
+
+  first = findings[group[0]]
+  var rows = List<List<Text>>()
+  for old_deal, names in names_by_deal { rows.push(["old", old_deal, names.join(", ")]) }
+  rows.push(["new", deal(first.new_bill), "everyone"])
+  "{contents(first.basket)}\n" + indented(unicode.format_table(rows, []))
+}
+
+fn summary(findings: [Finding]) -> Text {
+  counts = Verdict.all.map(
+    verdict => "{verdict.name} {findings.count(finding => finding.verdict == verdict)}"
+  )
+  "{findings.size.with_noun("session", "sessions")}: {counts.join(", ")}\n"
+}
+
+fn contents(basket: Basket) -> Text {
+  parts = basket.lines.map(line => "{line.quantity} {line.sku}")
+    + basket.coupons.map(code => "coupon {code}")
+  if parts.is_empty() { "an empty basket" } else { parts.join(", ") }
+}
+
+fn deal(bill: Bill) -> Text { (["{bill.total}"] + free(bill)).join(" + ") }
+
+fn free(bill: Bill) -> List<Text> { bill.gifts.map(sku => "free {sku}") }
+
+fn indented(text: Str) -> Text { text.lines().map(line => "  {line.trim_end()}\n").join("") }
