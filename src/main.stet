@@ -1,4 +1,4 @@
-// cart SHOP SESSIONS
+// cart [--details] SHOP SESSIONS
 //
 // Replays shopping sessions through the old Python cart and the new one, and reports how they
 // differ.
@@ -7,7 +7,7 @@ import io
 import system
 import ./legacy { Refusal, Store }
 import ./replay { Finding, replay }
-import ./report { report }
+import ./report { details, report }
 import ./sessions { Session, line_for, read_sessions }
 import ./shop { Shop }
 
@@ -16,6 +16,7 @@ import ./shop { Shop }
 data Options {
   shop: cli.File,            // products and promotions, as JSON
   sessions: cli.FileOrDash,  // what each shopper did, or - for standard input
+  details: Bool,             // also show every step, and the new cart's receipts
 }
 
 Options is cli.Cli { shop as "SHOP", sessions as "SESSIONS" }
@@ -63,6 +64,7 @@ fn main() -> u8 {
     return io.report(2, "cart: {system.unquoted_line(e.message)}")
   }
 
-  io.write_stdout(report(findings)) catch e { return io.report(2, "cart: output was lost: {e}") }
+  output = (if options.details { details(findings) } else { "" }) + report(findings)
+  io.write_stdout(output) catch e { return io.report(2, "cart: output was lost: {e}") }
   if findings.all(finding => finding.verdict == :agree) { 0 } else { 1 }
 }

@@ -3,9 +3,10 @@ import unicode
 import ./basket { Basket }
 import ./legacy { Bill }
 import ./orders { tries_every_order }
+import ./pricing { Receipt }
 import ./replay { Finding, unequal_twins }
 import ./sessions { line_for }
-import ./verdicts { Verdict }
+import ./verdicts { Verdict, is_same_deal }
 
 table heading(verdict: Verdict) -> Str {
   :history  => "Depends on history"
@@ -80,6 +81,49 @@ fn summary(findings: [Finding]) -> Text {
     verdict => "{verdict.name} {findings.count(finding => finding.verdict == verdict)}"
   )
   "{findings.size.with_noun("session", "sessions")}: {counts.join(", ")}\n"
+}
+
+// Shows both carts after each step of every session, and then the new cart's receipt.
+pub fn details(findings: [Finding]) -> Text {
+  section(
+    "Step by step",
+    findings.map(
+      finding => "{finding.name}\n{trail_table(finding)}\n{receipt_table(finding.receipt)}"
+    ),
+  )
+}
+
+fn trail_table(finding: Finding) -> Text {
+  var rows: List<List<Text>> = [["line", "step", "old", "new"]]
+  for after in finding.trail {
+    rows.push([
+      "{after.step.line_number}",
+      line_for(after.step.change),
+      deal(after.old_bill),
+      deal(after.new_bill),
+      if is_same_deal(after.old_bill, after.new_bill) { "" } else { "differs" },
+    ])
+  }
+
+  indented(unicode.format_table(rows, [:right, :left, :right, :right]))
+}
+
+fn receipt_table(receipt: Receipt) -> Text {
+  var rows: List<List<Text>> = [["new receipt", "bundled", "cost", "discount", "to pay"]]
+  for row in receipt.rows {
+    line = row.line
+    rows.push([
+      "{line.quantity} {line.sku} at {line.unit_price}",
+      "{row.bundled}",
+      "{line.cost()}",
+      "{row.discount}",
+      "{line.cost() - row.discount}",
+    ])
+  }
+
+  for sku in receipt.gifts { rows.push(["free {sku}"]) }
+  rows.push(["total", "", "{receipt.subtotal()}", "{receipt.discount()}", "{receipt.total()}"])
+  indented(unicode.format_table(rows, [:left, :right, :right, :right, :right]))
 }
 
 fn contents(basket: Basket) -> Text {
