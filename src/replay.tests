@@ -1,5 +1,6 @@
 import ./helpers { Move, ShopSketch, tea_shop }
 import ./sessions { line_for, read_sessions }
+import ./shop { Amount, Money, Quantity }
 
 // Replays a session in the tea shop. Its lines are separated by commas, and numbered from 2.
 fn replayed(lines: Str) -> Finding {
@@ -99,4 +100,35 @@ test "a witness can be replayed, to the same basket and new bill, and another ol
   expect other.old_bill == witness.bill
   expect (other.old_bill.total, other.old_bill.gifts)
     != (finding.old_bill.total, finding.old_bill.gifts)
+}
+
+test "no price or quantity is large enough to crash a replay" (
+  sketch: ShopSketch,
+  amounts: [Amount; 5],
+  moves: List<(Move, Quantity?)>,
+) {
+  var shop = sketch.shop()
+  shop.products[0].price = amounts[0]
+  shop.products[1].bulk[0].price = amounts[1]
+  shop.bundles[0].price = amounts[2]
+  shop.coupons[0].off = :amount(amounts[3])
+  shop.coupons[1].min_spend = amounts[4]
+  changes = moves.map(((move, quantity)) => match move {
+    :add(sku, few) => Change.add(sku.name, quantity else few)
+    else => move.change()
+  })
+
+  store = Store.open(shop)
+  finding = replay(shop, store, session_of(shop, store, changes))
+  expect finding.new_bill.total == finding.receipt.rows.sum(row => row.line.cost() - row.discount)
+}
+
+test "the largest subtotal is priced to the cent" {
+  var shop = tea_shop()
+  shop.products[1].price = Money.units(Int.max_value() - 450)
+  store = Store.open(shop)
+  session = read_sessions("session s\nadd 1 MUG\nadd 1 TEA\ncoupon TENOFF")[0]
+  finding = replay(shop, store, session)
+  expect finding.receipt.subtotal().units == Int.max_value()
+  expect finding.verdict == :agree and finding.new_bill.total == 10.80
 }

@@ -1,0 +1,30 @@
+#!/bin/sh
+# Runs the built program, $PROGRAM, on 5,000 small sessions and a basket of 300 lines.
+set -eu
+
+# Each product is in a bundle with the next, and the later bundles have the higher priority.
+{
+  echo '{ "products": [{ "sku": "P0", "price": 5 }'
+  for n in $(seq 299); do echo ", { \"sku\": \"P$n\", \"price\": 5 }"; done
+  echo '], "bundles": ['
+  for n in $(seq 299); do
+    [ "$n" = 1 ] || echo ,
+    echo "{ \"name\": \"b$n\", \"priority\": $n, \"goods\": { \"P$((n - 1))\": 1, \"P$n\": 1 }, \"price\": 9 }"
+  done
+  echo '] }'
+} > shop
+
+{
+  for n in $(seq 5000); do
+    printf 'session s%s\nadd 2 P%s\nadd 2 P%s\n' "$n" $((n % 299)) $((n % 299 + 1))
+    [ $((n % 2)) = 0 ] || echo "remove 1 P$((n % 299))"
+  done
+  echo 'session wholesale'
+  for n in $(seq 0 299); do echo "add 1000000 P$n"; done
+} > sessions
+
+code=0
+"$PROGRAM" shop sessions > report || code=$?
+test "$code" = 1
+test "$(tail -n 1 report)" = '5,001 sessions: agree 2500, ordinary 0, history 2501, both 0'
+grep -q 'of 600 sampled orders' report
