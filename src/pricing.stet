@@ -29,7 +29,7 @@ pub type Receipt {
 
   // No unit counts toward two bundles.
   claim every row in @rows {
-    row.bundled == @bundles.sum(use => use.times * units_wanted(use.bundle.goods, row.line.sku))
+    row.bundled == @bundles.sum(use => use.times * (use.bundle.goods.get(row.line.sku) else 0))
       and 0 <= row.bundled <= row.line.quantity
   }
 
@@ -41,7 +41,13 @@ pub fn Receipt.discount(self) -> Money {
   @bundles.sum(use => use.saving) + @coupons.sum(use => use.saving)
 }
 
-pub fn Receipt.total(self) -> Money { @subtotal() - @discount() }
+pub fn Receipt.total(self) -> Money {
+  claim result.units
+    == @rows.sum(row => row.line.unit_price.units * row.line.quantity)
+      - @rows.sum(row => row.discount.units)
+
+  @subtotal() - @discount()
+}
 
 pub fn price(shop: Shop, basket: Basket) -> Receipt {
   claim result.has_lines(basket.lines)
