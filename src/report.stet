@@ -52,10 +52,8 @@ fn evidence(finding: Finding) -> Text {
   orders = if tries_every_order(entries) { "possible" } else { "sampled" }
   count = "{finding.orders_that_differ} of {finding.orders_tried} {orders} orders"
   witness = finding.witness else return "Refilling changes the old deal in {count}."
-
-  // An empty basket has nothing to be refilled with.
   steps = witness.changes.map(change => line_for(change)).join(", ")
-  "Refilling changes the old deal in {count}, as in: {if entries == 0 { "a new cart" } else { steps }}"
+  "Refilling changes the old deal in {count}, as in: {steps}"
 }
 
 fn bill_row(label: Str, bill: Bill) -> List<Text> {
