@@ -16,3 +16,18 @@
 5. No discount raises a price, or takes off more than its line costs.
 6. Both carts see the same items at the same prices. Only the promotions differ.
 7. The old cart is only said to depend on history when two real replays of one basket disagree.
+
+## Other rules
+- Priority is 0 unless it's given. Ties go by name or code, and not by place in the shop's file.
+- A saving is shared in proportion to what it applies to on each line. Spare cents go to the largest
+  remainders, and then to the first SKU.
+- A unit that's in a bundle still counts toward a gift, a bulk price and a minimum spend.
+- A gift isn't a line. It adds nothing to the subtotal or the discount, and earns nothing.
+- A session may type a SKU in any case. Coupon codes, and SKUs in promotions, must match exactly.
+- Names, SKUs and codes are one word, with no comma. Two sessions may have the same name.
+- Entering a coupon twice changes nothing. One that's below its minimum stays entered, and waits.
+- A step that can't be taken, such as removing more than the cart has, stops the run with its line
+  number, and nothing is reported. So does a quantity, or a subtotal in cents, above 2^63 - 1.
+- A verdict is about checkout. A mismatch that heals before then only shows with `--details`.
+- A shopper who got the new deal by luck of order is still reported as depending on history.
+- The old cart's faults are on purpose. legacy/old_shop/cart.py marks each as HISTORY or ORDINARY.
