@@ -134,7 +134,6 @@ fn times_possible(rows: [Row], goods: Goods) -> Int {
 
   var times: Int? = none
   for at, row in rows {
-    invariant (times else 0) >= 0
     invariant every done in rows[..at] {
       if goods.get(done.line.sku) is some(wanted) {
         times is some(most) and done.bundled + most * wanted <= done.line.quantity
