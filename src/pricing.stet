@@ -16,8 +16,11 @@ pub type Receipt {
   pub readonly rows: List<Row>,
   pub readonly bundles: List<BundleUse> = [],
   pub readonly coupons: List<CouponUse> = [],
-  pub readonly gifts: List<Name>,  // sorted
+  pub readonly gifts: List<Name>,
 }
+  // So two receipts with the same free units have equal lists.
+  claim @gifts.is_sorted()
+
   // The line discounts add up to what the promotions saved.
   claim @rows.sum(row => row.discount.units)
     == @bundles.sum(use => use.saving.units) + @coupons.sum(use => use.saving.units)
@@ -56,6 +59,11 @@ pub fn price(shop: Shop, basket: Basket) -> Receipt {
   // A gift is there exactly when its purchase is.
   claim every sku: Name {
     result.gifts.has(sku) == is_earned(sku, shop.gifts, basket.lines)
+  }
+
+  // Each gift that's earned is one free unit, however much more the basket holds.
+  claim every sku: Name {
+    result.gifts.count_of(sku) == units_earned(sku, shop.gifts, basket.lines)
   }
 
   var receipt = Receipt {
@@ -170,8 +178,17 @@ spec fn is_earned(sku: Name, gifts: [Gift], lines: [Line]) -> Bool {
   any gift in gifts { gift.sku == sku and includes(lines, gift.purchase) }
 }
 
+spec fn units_earned(sku: Name, gifts: [Gift], lines: [Line]) -> Int {
+  gifts.count(gift => gift.sku == sku and includes(lines, gift.purchase))
+}
+
 fn gifts_earned(gifts: [Gift], basket: Basket) -> List<Name> {
   claim every sku: Name { result.has(sku) == is_earned(sku, gifts, basket.lines) }
+  claim every sku: Name {
+    result.count_of(sku) == units_earned(sku, gifts, basket.lines)
+  }
+
+  claim result.is_sorted()
 
   gifts.filter(gift => basket.holds(gift.purchase)).map(gift => gift.sku).sorted()
 }

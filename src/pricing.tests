@@ -78,3 +78,11 @@ test "a gift needs its whole purchase, and is given once" {
   expect receipt_for([("HONEY", 1)]).gifts.is_empty()
   expect receipt_for([("HONEY", each(2, 4))]).gifts == ["SPOON"]
 }
+
+test "two gifts of one product are two free units, and each leaves with its own purchase" {
+  var shop = tea_shop()
+  shop.gifts.push(Gift { sku: "SPOON", purchase: Map.of_pairs([("POT", 1)]) })
+  shop.gifts.push(Gift { sku: "MUG", purchase: Map.of_pairs([("POT", 1)]) })
+  expect receipt_for([("HONEY", 2), ("POT", 1)], shop: shop).gifts == ["MUG", "SPOON", "SPOON"]
+  expect receipt_for([("HONEY", 1), ("POT", 1)], shop: shop).gifts == ["MUG", "SPOON"]
+}
