@@ -1,5 +1,11 @@
 // The new promotion logic. It works out a receipt afresh from a basket, and remembers nothing.
+part proofs/pricing
+
 import ./basket { Basket, Line, includes }
+import ./rules {
+  cents_off, coupon_outranks, had_its_turn, is_earned, qualifies, saved_by_turn, stack_up,
+  units_earned,
+}
 import ./shop { Amount, Bundle, Coupon, Gift, Goods, Money, Name, Shop }
 
 pub data Row {
@@ -66,6 +72,24 @@ pub fn price(shop: Shop, basket: Basket) -> Receipt {
     result.gifts.count_of(sku) == units_earned(sku, shop.gifts, basket.lines)
   }
 
+  // I only get a coupon that the shop offers, that I entered, and whose minimum I've spent.
+  claim every use in result.coupons {
+    shop.coupons.has(use.coupon) and qualifies(use.coupon, basket)
+  }
+
+  // Coupons come after the bundles, by priority, and none is passed over or used twice.
+  claim result.coupons.sorted((a, b) => coupon_outranks(a.coupon, b.coupon))
+  claim stack_up(result.coupons, result.cents_after_bundles())
+  claim every coupon in shop.coupons {
+    if qualifies(coupon, basket) {
+      had_its_turn(coupon, result.coupons, result.cents_after_bundles())
+    }
+  }
+
+  claim if shop.coupons.all_distinct(coupon => coupon.code) {
+    result.coupons.all_distinct(use => use.coupon.code)
+  }
+
   var receipt = Receipt {
     rows: basket.lines.map(line => Row { line }),
     gifts: gifts_earned(shop.gifts, basket),
@@ -83,10 +107,7 @@ pub fn price(shop: Shop, basket: Basket) -> Receipt {
   subtotal = basket.subtotal()
   coupons =
     shop.coupons.filter(coupon => basket.coupons.has(coupon.code) and subtotal >= coupon.min_spend)
-  for coupon in coupons.sorted_by(coupon => rank(coupon.priority, coupon.code)) {
-    receipt.apply_coupon(coupon)
-  }
-
+  receipt.apply_coupons(coupons.sorted_by(coupon => rank(coupon.priority, coupon.code)))
   receipt
 }
 
@@ -156,8 +177,59 @@ fn times_possible(rows: [Row], goods: Goods) -> Int {
   times else panic("the basket holds the bundle's goods")
 }
 
+spec fn Receipt.cents_after_bundles(self) -> Int {
+  @rows.sum(row => row.line.unit_price.units * row.line.quantity)
+    - @bundles.sum(use => use.saving.units)
+}
+
+fn Receipt.apply_coupons(edit self, coupons: [Coupon]) {
+  proved require @coupons.is_empty(), coupons.sorted((a, b) => coupon_outranks(a, b))
+  claim @has_lines((old @rows).map(row => row.line))
+  claim every use in @coupons { coupons.has(use.coupon) }
+  claim @coupons.sorted((a, b) => coupon_outranks(a.coupon, b.coupon))
+  claim stack_up(@coupons, @cents_after_bundles())
+  claim every coupon in coupons { had_its_turn(coupon, @coupons, @cents_after_bundles()) }
+  claim if coupons.all_distinct(coupon => coupon.code) {
+    @coupons.all_distinct(use => use.coupon.code)
+  }
+
+  spec to_pay = @cents_after_bundles()
+  for at, coupon in coupons {
+    invariant @cents_after_bundles() == to_pay
+    invariant every use in @coupons { coupons[..at].has(use.coupon) }
+    invariant @coupons.sorted((a, b) => coupon_outranks(a.coupon, b.coupon))
+    invariant stack_up(@coupons, to_pay)
+    invariant every done in coupons[..at] { had_its_turn(done, @coupons, to_pay) }
+    invariant if coupons.all_distinct(each => each.code) {
+      @coupons.all_distinct(use => use.coupon.code)
+    }
+
+    spec earlier = @coupons
+    prove every use in earlier { not coupon_outranks(coupon, use.coupon) }
+    prove saved_by_turn(coupon, earlier) == earlier.sum(use => use.saving.units)
+    @apply_coupon(coupon)
+    prove had_its_turn(coupon, @coupons, to_pay)
+    prove every done in coupons[..at] { had_its_turn(done, @coupons, to_pay) } by {
+      if @coupons.last() is some(use) { coupon_keeps_its_turn(done, earlier, use, to_pay) }
+    }
+  }
+}
+
 // Takes the coupon off what's left to pay, after the promotions that came before it.
 fn Receipt.apply_coupon(edit self, coupon: Coupon) {
+  spec left = old (@cents_after_bundles() - @coupons.sum(use => use.saving.units))
+  claim @has_lines((old @rows).map(row => row.line))
+  claim @cents_after_bundles() == old @cents_after_bundles()
+  claim if cents_off(coupon.off, left) == 0 {
+    identical(@coupons, old @coupons)
+  } else {
+    @coupons.last() is some(use)
+      and identical(@coupons, old @coupons + [use])
+      and use.coupon == coupon
+      and use.saving.units == cents_off(coupon.off, left)
+      and use.saving.units > 0
+  }
+
   cents = @rows.map(row => row.line.cost().units - row.discount.units)
   to_pay = Money.units(cents.sum())
   saving = match coupon.off {
@@ -172,14 +244,6 @@ fn Receipt.apply_coupon(edit self, coupon: Coupon) {
   @rows =
     List.filled_by(@rows.size, at => Row { ..@rows[at], discount: @rows[at].discount + shares[at] })
   @coupons.push(CouponUse { coupon, saving })
-}
-
-spec fn is_earned(sku: Name, gifts: [Gift], lines: [Line]) -> Bool {
-  any gift in gifts { gift.sku == sku and includes(lines, gift.purchase) }
-}
-
-spec fn units_earned(sku: Name, gifts: [Gift], lines: [Line]) -> Int {
-  gifts.count(gift => gift.sku == sku and includes(lines, gift.purchase))
 }
 
 fn gifts_earned(gifts: [Gift], basket: Basket) -> List<Name> {

@@ -44,6 +44,11 @@ pub Shop is Json
 pub data InvalidShop { reason: Text }
 
 pub fn Shop.read(source: [u8]) -> Shop {
+  claim if succeeds {
+    result.bundles.all_distinct(bundle => bundle.name)
+      and result.coupons.all_distinct(coupon => coupon.code)
+  }
+
   shop = json.decode_strict<Shop>(source) catch e { fail InvalidShop { reason: "{e}" } }
   refuse_repeats("bundle", shop.bundles.map(bundle => bundle.name))
   refuse_repeats("coupon", shop.coupons.map(coupon => coupon.code))
@@ -60,8 +65,13 @@ pub fn Shop.read(source: [u8]) -> Shop {
 
 // Names break ties in priority, so they have to differ.
 fn refuse_repeats(kind: Str, names: [Name]) {
+  claim succeeds == names.all_distinct(name => name)
+
   var seen = Set<Text>()
-  for name in names {
+  for at, name in names {
+    invariant every each: Name { seen.has(each) == names[..at].has(each) }
+    invariant names[..at].all_distinct(each => each)
+
     if seen.has(name) {
       fail InvalidShop { reason: "there's more than one {kind} named {name}" }
     }
