@@ -3,7 +3,8 @@ part proofs/pricing
 
 import ./basket { Basket, Line, includes }
 import ./rules {
-  cents_off, coupon_outranks, had_its_turn, is_earned, qualifies, saved_by_turn, stack_up,
+  bundle_had_its_turn, bundle_outranks, cents_saved, saves_its_due, taken_by_turn, units_in,
+  cents_off, coupon_outranks, coupon_had_its_turn, is_earned, qualifies, saved_by_turn, stack_up,
   units_earned,
 }
 import ./shop { Amount, Bundle, Coupon, Gift, Goods, Money, Name, Shop }
@@ -62,6 +63,23 @@ pub fn price(shop: Shop, basket: Basket) -> Receipt {
   claim result.has_lines(basket.lines)
   claim every use in result.bundles { use.times >= 1 and includes(basket.lines, use.bundle.goods) }
 
+  // I only get a bundle that the shop offers, and it saves what its goods cost above its price.
+  claim every use in result.bundles {
+    shop.bundles.has(use.bundle) and saves_its_due(use, basket.lines)
+  }
+
+  // Bundles go by priority. None is passed over, or loses units to one below it.
+  claim result.bundles.sorted((a, b) => bundle_outranks(a.bundle, b.bundle))
+  claim every bundle in shop.bundles {
+    if includes(basket.lines, bundle.goods) {
+      bundle_had_its_turn(bundle, result.bundles, basket.lines)
+    }
+  }
+
+  claim if shop.bundles.all_distinct(bundle => bundle.name) {
+    result.bundles.all_distinct(use => use.bundle.name)
+  }
+
   // A gift is there exactly when its purchase is.
   claim every sku: Name {
     result.gifts.has(sku) == is_earned(sku, shop.gifts, basket.lines)
@@ -82,7 +100,7 @@ pub fn price(shop: Shop, basket: Basket) -> Receipt {
   claim stack_up(result.coupons, result.cents_after_bundles())
   claim every coupon in shop.coupons {
     if qualifies(coupon, basket) {
-      had_its_turn(coupon, result.coupons, result.cents_after_bundles())
+      coupon_had_its_turn(coupon, result.coupons, result.cents_after_bundles())
     }
   }
 
@@ -96,13 +114,7 @@ pub fn price(shop: Shop, basket: Basket) -> Receipt {
   }
 
   bundles = shop.bundles.filter(bundle => basket.holds(bundle.goods))
-  for bundle in bundles.sorted_by(bundle => rank(bundle.priority, bundle.name)) {
-    invariant every use in receipt.bundles {
-      use.times >= 1 and includes(basket.lines, use.bundle.goods)
-    }
-
-    receipt.apply_bundle(bundle)
-  }
+  receipt.apply_bundles(bundles.sorted_by(bundle => rank(bundle.priority, bundle.name)))
 
   subtotal = basket.subtotal()
   coupons =
@@ -126,10 +138,59 @@ spec fn Receipt.only_bundled_units_are_discounted(self) -> Bool {
   }
 }
 
+spec fn Receipt.lines(self) -> [Line] { @rows.map(row => row.line) }
+
+fn Receipt.apply_bundles(edit self, bundles: [Bundle]) {
+  spec lines = old @lines()
+  proved require @bundles.is_empty(), @only_bundled_units_are_discounted()
+  proved require bundles.sorted((a, b) => bundle_outranks(a, b))
+  claim @lines() == lines
+  claim every use in @bundles {
+    any bundle in bundles { identical(bundle, use.bundle) }
+  }
+
+  claim every use in @bundles { saves_its_due(use, lines) }
+  claim @bundles.sorted((a, b) => bundle_outranks(a.bundle, b.bundle))
+  claim every bundle in bundles { bundle_had_its_turn(bundle, @bundles, lines) }
+  claim if bundles.all_distinct(bundle => bundle.name) {
+    @bundles.all_distinct(use => use.bundle.name)
+  }
+
+  for at, bundle in bundles {
+    invariant @lines() == lines and @only_bundled_units_are_discounted()
+    invariant every use in @bundles {
+      any done in bundles[..at] { identical(done, use.bundle) }
+    }
+
+    invariant every use in @bundles { saves_its_due(use, lines) }
+    invariant @bundles.sorted((a, b) => bundle_outranks(a.bundle, b.bundle))
+    invariant every done in bundles[..at] { bundle_had_its_turn(done, @bundles, lines) }
+    invariant if bundles.all_distinct(each => each.name) {
+      @bundles.all_distinct(use => use.bundle.name)
+    }
+
+    spec earlier = @bundles
+    @apply_bundle(bundle)
+    prove every use in @bundles { not bundle_outranks(bundle, use.bundle) }
+    prove every row in @rows { taken_by_turn(bundle, @bundles, row.line) == row.bundled }
+    prove bundle_had_its_turn(bundle, @bundles, lines)
+    prove every done in bundles[..at] { bundle_had_its_turn(done, @bundles, lines) } by {
+      if @bundles.last() is some(use) { bundle_keeps_its_turn(done, earlier, use, lines) }
+    }
+  }
+}
+
 // Uses the bundle as many times as the free units allow, unless it would save nothing.
 fn Receipt.apply_bundle(edit self, bundle: Bundle) {
   proved require @only_bundled_units_are_discounted()
-  claim @only_bundled_units_are_discounted()
+  claim @only_bundled_units_are_discounted(), @lines() == old @lines()
+  claim identical(@bundles, old @bundles)
+    or (@bundles.last() is some(use)
+      and identical(@bundles, old @bundles + [use])
+      and identical(use.bundle, bundle)
+      and saves_its_due(use, @lines()))
+  claim cents_saved(bundle, @lines()) <= 0
+    or any row in @rows { row.line.quantity - row.bundled < units_in(bundle, row.line) }
 
   times = times_possible(@rows, bundle.goods)
   if times == 0 { return }
@@ -137,6 +198,9 @@ fn Receipt.apply_bundle(edit self, bundle: Bundle) {
   units = @rows.map(row => times * units_wanted(bundle.goods, row.line.sku))
   cents = List.filled_by(@rows.size, at => @rows[at].line.unit_price.units * units[at])
   price_apart = Money.units(cents.sum())
+  prove price_apart.units == times * (cents_saved(bundle, @lines()) + bundle.price.units) by {
+    cost_of_sets(@lines(), bundle, times, cents)
+  }
 
   // A price that overflows is more than any basket costs.
   price_together = bundle.price.mul_div(times, 1, :down) else return
@@ -161,8 +225,18 @@ fn times_possible(rows: [Row], goods: Goods) -> Int {
     row.bundled + result * units_wanted(goods, row.line.sku) <= row.line.quantity
   }
 
+  claim any row in rows {
+    row.bundled + (result + 1) * units_wanted(goods, row.line.sku) > row.line.quantity
+  }
+
   var times: Int? = none
   for at, row in rows {
+    invariant if times is some(most) {
+      any done in rows[..at] {
+        done.bundled + (most + 1) * units_wanted(goods, done.line.sku) > done.line.quantity
+      }
+    }
+
     invariant every done in rows[..at] {
       if goods.get(done.line.sku) is some(wanted) {
         times is some(most) and done.bundled + most * wanted <= done.line.quantity
@@ -184,11 +258,14 @@ spec fn Receipt.cents_after_bundles(self) -> Int {
 
 fn Receipt.apply_coupons(edit self, coupons: [Coupon]) {
   proved require @coupons.is_empty(), coupons.sorted((a, b) => coupon_outranks(a, b))
-  claim @has_lines((old @rows).map(row => row.line))
+  claim @lines() == old @lines()
   claim every use in @coupons { coupons.has(use.coupon) }
   claim @coupons.sorted((a, b) => coupon_outranks(a.coupon, b.coupon))
   claim stack_up(@coupons, @cents_after_bundles())
-  claim every coupon in coupons { had_its_turn(coupon, @coupons, @cents_after_bundles()) }
+  claim every coupon in coupons {
+    coupon_had_its_turn(coupon, @coupons, @cents_after_bundles())
+  }
+
   claim if coupons.all_distinct(coupon => coupon.code) {
     @coupons.all_distinct(use => use.coupon.code)
   }
@@ -199,7 +276,7 @@ fn Receipt.apply_coupons(edit self, coupons: [Coupon]) {
     invariant every use in @coupons { coupons[..at].has(use.coupon) }
     invariant @coupons.sorted((a, b) => coupon_outranks(a.coupon, b.coupon))
     invariant stack_up(@coupons, to_pay)
-    invariant every done in coupons[..at] { had_its_turn(done, @coupons, to_pay) }
+    invariant every done in coupons[..at] { coupon_had_its_turn(done, @coupons, to_pay) }
     invariant if coupons.all_distinct(each => each.code) {
       @coupons.all_distinct(use => use.coupon.code)
     }
@@ -208,8 +285,8 @@ fn Receipt.apply_coupons(edit self, coupons: [Coupon]) {
     prove every use in earlier { not coupon_outranks(coupon, use.coupon) }
     prove saved_by_turn(coupon, earlier) == earlier.sum(use => use.saving.units)
     @apply_coupon(coupon)
-    prove had_its_turn(coupon, @coupons, to_pay)
-    prove every done in coupons[..at] { had_its_turn(done, @coupons, to_pay) } by {
+    prove coupon_had_its_turn(coupon, @coupons, to_pay)
+    prove every done in coupons[..at] { coupon_had_its_turn(done, @coupons, to_pay) } by {
       if @coupons.last() is some(use) { coupon_keeps_its_turn(done, earlier, use, to_pay) }
     }
   }
@@ -218,7 +295,7 @@ fn Receipt.apply_coupons(edit self, coupons: [Coupon]) {
 // Takes the coupon off what's left to pay, after the promotions that came before it.
 fn Receipt.apply_coupon(edit self, coupon: Coupon) {
   spec left = old (@cents_after_bundles() - @coupons.sum(use => use.saving.units))
-  claim @has_lines((old @rows).map(row => row.line))
+  claim @lines() == old @lines()
   claim @cents_after_bundles() == old @cents_after_bundles()
   claim if cents_off(coupon.off, left) == 0 {
     identical(@coupons, old @coupons)

@@ -1,8 +1,8 @@
 // Which promotions a basket gets, and what they save, as README.md and NOTES.md put it. Only the
 // claims on `price` use these. They call none of its helpers, so that a slip can't be in both.
 import ./basket { Basket, Line, includes }
-import ./pricing { CouponUse }
-import ./shop { Coupon, Gift, Name, Reduction }
+import ./pricing { BundleUse, CouponUse }
+import ./shop { Bundle, Coupon, Gift, Name, Reduction }
 
 pub spec fn subtotal_cents(lines: [Line]) -> Int {
   lines.sum(line => line.unit_price.units * line.quantity)
@@ -14,6 +14,38 @@ pub spec fn is_earned(sku: Name, gifts: [Gift], lines: [Line]) -> Bool {
 
 pub spec fn units_earned(sku: Name, gifts: [Gift], lines: [Line]) -> Int {
   gifts.count(gift => gift.sku == sku and includes(lines, gift.purchase))
+}
+
+pub spec fn bundle_outranks(one: Bundle, other: Bundle) -> Bool {
+  one.priority > other.priority or (one.priority == other.priority and one.name < other.name)
+}
+
+pub spec fn units_in(bundle: Bundle, line: Line) -> Int { bundle.goods.get(line.sku) else 0 }
+
+// What one set of the bundle's goods costs on these lines, less the bundle's price.
+pub spec fn cents_saved(bundle: Bundle, lines: [Line]) -> Int {
+  lines.sum(line => line.unit_price.units * units_in(bundle, line)) - bundle.price.units
+}
+
+pub spec fn saves_its_due(use: BundleUse, lines: [Line]) -> Bool {
+  use.times >= 1
+    and use.saving.units > 0
+    and use.saving.units == use.times * cents_saved(use.bundle, lines)
+}
+
+// Unless the bundle saves nothing, it and those above it leave too few units for one more of it.
+pub spec fn bundle_had_its_turn(bundle: Bundle, uses: [BundleUse], lines: [Line]) -> Bool {
+  cents_saved(bundle, lines) <= 0 or any line in lines {
+    line.quantity - taken_by_turn(bundle, uses, line) < units_in(bundle, line)
+  }
+}
+
+pub spec fn taken_by_turn(bundle: Bundle, uses: [BundleUse], line: Line) -> Int {
+  uses.sum(use => if bundle_outranks(bundle, use.bundle) {
+    0
+  } else {
+    use.times * units_in(use.bundle, line)
+  })
 }
 
 pub spec fn coupon_outranks(one: Coupon, other: Coupon) -> Bool {
@@ -42,7 +74,7 @@ pub spec fn stack_up(uses: [CouponUse], to_pay: Int) -> Bool {
 }
 
 // The coupon was used, or else it would have saved nothing when its turn came.
-pub spec fn had_its_turn(coupon: Coupon, uses: [CouponUse], to_pay: Int) -> Bool {
+pub spec fn coupon_had_its_turn(coupon: Coupon, uses: [CouponUse], to_pay: Int) -> Bool {
   uses.any(use => use.coupon == coupon)
     or cents_off(coupon.off, to_pay - saved_by_turn(coupon, uses)) <= 0
 }

@@ -1,9 +1,31 @@
 // Lemmas for the loops that apply promotions in turn.
 part of pricing
 
+proof fn bundle_keeps_its_turn(bundle: Bundle, uses: [BundleUse], next: BundleUse, lines: [Line]) {
+  require bundle_had_its_turn(bundle, uses, lines), next.times >= 0
+  claim bundle_had_its_turn(bundle, uses + [next], lines)
+
+  prove every line in lines {
+    taken_by_turn(bundle, uses + [next], line) >= taken_by_turn(bundle, uses, line)
+  }
+}
+
 proof fn coupon_keeps_its_turn(coupon: Coupon, uses: [CouponUse], next: CouponUse, to_pay: Int) {
-  require had_its_turn(coupon, uses, to_pay)
-  claim had_its_turn(coupon, uses + [next], to_pay)
+  require coupon_had_its_turn(coupon, uses, to_pay)
+  claim coupon_had_its_turn(coupon, uses + [next], to_pay)
 
   prove saved_by_turn(coupon, uses + [next]) >= saved_by_turn(coupon, uses)
+}
+
+proof fn cost_of_sets(lines: [Line], bundle: Bundle, times: Int, cents: [Int]) {
+  require cents.size == lines.size
+  require every at, line in lines {
+    cents[at] == line.unit_price.units * (times * units_in(bundle, line))
+  }
+
+  claim cents.sum() == times * (cents_saved(bundle, lines) + bundle.price.units)
+
+  if lines.size > 0 {
+    cost_of_sets(lines[..lines.size - 1], bundle, times, cents[..lines.size - 1])
+  }
 }
