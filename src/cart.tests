@@ -2,7 +2,7 @@ import ./helpers { Move, ShopSketch, tea_shop }
 import ./shop { Money }
 
 // A slow, plain cart that handles one unit at a time, and uses neither Python nor pricing.
-type Model { units: List<Text> = [], codes: Set<Text> = Set() }
+type Model { units: List<Name> = [], codes: Set<Text> = Set() }
 
 // Returns false if the change should be refused.
 fn Model.apply(edit self, change: Change) -> Bool {
@@ -16,7 +16,7 @@ fn Model.apply(edit self, change: Change) -> Bool {
   true
 }
 
-fn take_units(edit units: List<Text>, sku: Str, quantity: Int) -> Bool {
+fn take_units(edit units: List<Name>, sku: Str, quantity: Int) -> Bool {
   if units.count(unit => unit == sku) < quantity { return false }
   for _ in 0..quantity {
     _ = units.remove(units.find_where(unit => unit == sku) else panic("it was counted"))
@@ -35,11 +35,39 @@ fn Model.cents_each(self, shop: Shop, sku: Str) -> Int {
   lowest.units
 }
 
-fn Model.bill(self, shop: Shop) -> Bill {
+// What's left to pay on each line, in cents.
+type Owed = Map<Name, Int>
+
+// Shares a saving by `weights`. Each spare cent goes to the first line that's furthest short.
+fn take_off(edit owed: Owed, saving: Int, weights: Map<Name, Int>) {
+  whole = weights.values().sum()
+  var spare = saving, short = Map<Name, Int>()
+  for sku, weight in weights {
+    owed[sku] -= saving * weight / whole
+    spare -= saving * weight / whole
+    short[sku] = saving * weight % whole
+  }
+
+  for _ in 0..spare {
+    sku = short.keys().min_by(sku => (-short[sku], sku[..])) else panic("a cent is left over")
+    owed[sku] -= 1
+    short[sku] = -1
+  }
+}
+
+fn Model.cents_by_sku(self, shop: Shop, units: [Name]) -> Map<Name, Int> {
+  var cents = Map<Name, Int>()
+  for sku in units { cents.get_or_insert(sku, 0) += @cents_each(shop, sku) }
+  cents
+}
+
+fn Model.checkout(self, shop: Shop) -> (Bill, Owed) {
   subtotal = @units.sum(sku => @cents_each(shop, sku))
-  var total = subtotal, free = @units, discounts = List<Discount>(), gifts = List<Name>()
+  var total = subtotal, owed = @cents_by_sku(shop, @units)
+  var free = @units, discounts = List<Discount>(), gifts = List<Name>()
   for bundle in shop.bundles.sorted_by(bundle => (-bundle.priority, bundle.name[..])) {
     before = total
+    var used = List<Name>()
     loop {
       var rest = free, apart = 0, is_complete = true
       for sku, quantity in bundle.goods {
@@ -50,10 +78,12 @@ fn Model.bill(self, shop: Shop) -> Bill {
       if not is_complete or apart <= bundle.price.units { break }
       free = rest
       total -= apart - bundle.price.units
+      for sku, quantity in bundle.goods { used.grow_by(quantity, sku) }
     }
 
     if total < before {
       discounts.push(Discount { name: bundle.name, amount: Money.units(before - total) })
+      take_off(edit owed, before - total, @cents_by_sku(shop, used))
     }
   }
 
@@ -67,6 +97,7 @@ fn Model.bill(self, shop: Shop) -> Bill {
     total -= off
     if off > 0 {
       discounts.push(Discount { name: coupon.code, amount: Money.units(off) })
+      take_off(edit owed, off, copy owed)
     }
   }
 
@@ -76,7 +107,7 @@ fn Model.bill(self, shop: Shop) -> Bill {
     }
   }
 
-  Bill { total: Money.units(total), discounts, gifts: gifts.sorted() }
+  (Bill { total: Money.units(total), discounts, gifts: gifts.sorted() }, owed)
 }
 
 test "the cart agrees with the model after every change" (sketch: ShopSketch, moves: List<Move>) {
@@ -90,7 +121,10 @@ test "the cart agrees with the model after every change" (sketch: ShopSketch, mo
       expect cart.apply(move.change()) fails :not_in_cart | :not_entered
     }
 
-    expect cart.bill() == model.bill(shop)
+    (bill, owed) = model.checkout(shop)
+    expect cart.bill() == bill
+    expect Map.of(cart.receipt.rows, row => (row.line.sku, (row.line.cost() - row.discount).units))
+      == owed
   }
 }
 

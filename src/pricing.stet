@@ -4,8 +4,8 @@ part proofs/pricing
 import ./basket { Basket, Line, includes }
 import ./rules {
   bundle_had_its_turn, bundle_outranks, cents_saved, saves_its_due, taken_by_turn, units_in,
-  cents_off, coupon_outranks, coupon_had_its_turn, is_earned, qualifies, saved_by_turn, stack_up,
-  units_earned,
+  cents_off, coupon_outranks, coupon_had_its_turn, is_earned, is_in_proportion, qualifies,
+  saved_by_turn, stack_up, units_earned,
 }
 import ./shop { Amount, Bundle, Coupon, Gift, Goods, Money, Name, Shop }
 
@@ -192,6 +192,20 @@ fn Receipt.apply_bundle(edit self, bundle: Bundle) {
   claim cents_saved(bundle, @lines()) <= 0
     or any row in @rows { row.line.quantity - row.bundled < units_in(bundle, row.line) }
 
+  // Its saving is shared by what each line put into it.
+  claim if @bundles.get(old @bundles.size) is some(use) {
+    every at, before in old @rows {
+      is_in_proportion(
+        @rows[at].discount.units - before.discount.units,
+        use.saving.units,
+        before.line.unit_price.units * (use.times * units_in(bundle, before.line)),
+        use.saving.units + use.times * bundle.price.units,
+      )
+    }
+  } else {
+    identical(@rows, old @rows)
+  }
+
   times = times_possible(@rows, bundle.goods)
   if times == 0 { return }
 
@@ -307,6 +321,20 @@ fn Receipt.apply_coupon(edit self, coupon: Coupon) {
       and use.saving.units > 0
   }
 
+  // It's shared by what's left to pay on each line.
+  claim if cents_off(coupon.off, left) == 0 {
+    identical(@rows, old @rows)
+  } else {
+    every at, before in old @rows {
+      is_in_proportion(
+        @rows[at].discount.units - before.discount.units,
+        cents_off(coupon.off, left),
+        before.line.unit_price.units * before.line.quantity - before.discount.units,
+        left,
+      )
+    }
+  }
+
   cents = @rows.map(row => row.line.cost().units - row.discount.units)
   to_pay = Money.units(cents.sum())
   saving = match coupon.off {
@@ -339,6 +367,9 @@ fn share_out(saving: Money, cents: [Int]) -> List<Money> {
   proved require 0 < saving.units <= cents.sum(), every each in cents { each >= 0 }
   claim result.size == cents.size and result.sum(share => share.units) == saving.units
   claim every at in 0..cents.size { 0 <= result[at].units <= cents[at] }
+  claim every at in 0..cents.size {
+    is_in_proportion(result[at].units, saving.units, cents[at], cents.sum())
+  }
 
   saving.split_by_weights(cents) else panic("a saving comes out of something")
 }

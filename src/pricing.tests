@@ -17,6 +17,8 @@ fn receipt_for(
 
 fn Receipt.bundle_names(self) -> List<Text> { @bundles.map(use => "{use.times} {use.bundle.name}") }
 
+fn Receipt.discounts(self) -> List<Text> { @rows.map(row => "{row.line.sku} {row.discount}") }
+
 test "the bundle with the higher priority gets the units" {
   receipt = receipt_for([("MUG", 1), ("TEA", 2), ("POT", 1)])
   expect receipt.bundle_names() == ["1 tea-party"] and receipt.total() == 36
@@ -31,6 +33,28 @@ test "a bundle repeats, and the next one gets what's left" {
 test "a saving is shared by what each line put into the bundle" {
   // 6.00 is shared between a pot at 24.00 and two of the teas at 9.00.
   expect receipt_for([("POT", 1), ("TEA", 3)]).rows.map(row => row.discount) == [4.36, 1.64]
+}
+
+test "a spare cent goes to the largest remainder, and in a tie to the first SKU" {
+  var shop = tea_shop()
+  shop.coupons[0].off = :amount(0.01)
+  discounts = receipt_for([("TEA", 2), ("SPOON", 4)], ["TENOFF"], shop).discounts()
+  expect discounts == ["SPOON 0.00", "TEA 0.01"]
+
+  // Each of these lines costs 18.00.
+  shop.bundles.clear()
+  shop.coupons[0].off = :amount(1.01)
+  lines: List<(Name, Quantity)> = [("TEA", 4), ("MUG", 2), ("SPOON", 9)]
+  expect receipt_for(each(lines, lines.reversed()), ["TENOFF"], shop).discounts()
+    == ["MUG 0.34", "SPOON 0.34", "TEA 0.33"]
+}
+
+test "a bundle's spare cent goes to the first of its own SKUs, however it lists them" {
+  var shop = tea_shop()
+  shop.bundles[1].goods = Map.of_pairs([("TEA", 2), ("MUG", 1)])
+  shop.bundles[1].price = 17.97
+  expect receipt_for([("TEA", 3), ("MUG", 1), ("HONEY", 1)], shop: shop).discounts()
+    == ["HONEY 0.00", "MUG 0.02", "TEA 0.01"]
 }
 
 test "a bundle that saves nothing leaves its units for the next" (cost: Amount) {

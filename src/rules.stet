@@ -82,3 +82,8 @@ pub spec fn coupon_had_its_turn(coupon: Coupon, uses: [CouponUse], to_pay: Int) 
 pub spec fn saved_by_turn(coupon: Coupon, uses: [CouponUse]) -> Int {
   uses.sum(use => if coupon_outranks(coupon, use.coupon) { 0 } else { use.saving.units })
 }
+
+// The share is less than a cent away from `part / whole` of the saving.
+pub spec fn is_in_proportion(share: Int, saving: Int, part: Int, whole: Int) -> Bool {
+  (share - 1) * whole < saving * part < (share + 1) * whole
+}
