@@ -155,3 +155,15 @@ test "bundles, coupons and gifts leave with what earned them" {
   cart.apply(:remove("POT", 1))
   expect cart.bill() == Bill { total: 15.25, discounts: [], gifts: [] }
 }
+
+test "a coupon that's entered twice counts once, and one drop takes it away" {
+  shop = tea_shop()
+  store = Store.open(shop)
+  var cart = Cart.new(shop, store)
+  changes: List<Change> = [:add("MUG", 4), :coupon("FIVER"), :coupon("FIVER")]
+  for change in changes { cart.apply(change) }
+  expect cart.basket.coupons == ["FIVER"] and cart.bill().total == 31
+
+  cart.apply(:drop("FIVER"))
+  expect cart.basket.coupons.is_empty() and cart.bill().total == 36
+}
