@@ -1,8 +1,8 @@
 // Replays a session through both carts, and tries its basket again in other orders.
 import ./basket { Basket }
 import ./cart { Cart }
-import ./legacy { Bill, Change, Refusal, Store }
-import ./orders { orders_to_try }
+import ./legacy { Bill, Change, OldCart, Refusal, Store }
+import ./orders { is_order, orders_to_try }
 import ./pricing { Receipt }
 import ./sessions { Session, Step }
 import ./shop { Name, Shop }
@@ -30,7 +30,37 @@ pub data Finding {
 
 pub data RefusedStep { step: Step, refusal: Refusal }
 
+// The changes add each of the basket's lines whole, enter each of its coupons, and do nothing else.
+spec fn fills(changes: [Change], basket: Basket) -> Bool {
+  changes.size == basket.lines.size + basket.coupons.size
+    and (every line in basket.lines { changes.has(:add(line.sku, line.quantity)) })
+    and every code in basket.coupons { changes.has(:coupon(code)) }
+}
+
 pub fn replay(shop: Shop, store: Store, session: Session) -> Finding {
+  // The basket is filled again at least once, and every refill holds just that basket.
+  claim if succeeds { refill returned _ }
+  claim if succeeds {
+    every refill(_, changes) returned _ { fills(changes, result.basket) }
+  }
+
+  // History is blamed exactly when one of those refills got another deal than the session did.
+  claim if succeeds {
+    result.verdict.depends_on_history
+      == any refill(_, _) returned bill { not is_same_deal(bill, result.old_bill) }
+  }
+
+  // The witness is one of them, with the bill that it got.
+  claim if succeeds {
+    result.verdict.depends_on_history == (result.witness is not none)
+  }
+
+  claim if succeeds and result.witness is some(witness) {
+    not is_same_deal(witness.bill, result.old_bill) and any refill(_, changes) returned bill {
+      changes == witness.changes and bill == witness.bill
+    }
+  }
+
   var new_cart = Cart.new(shop, store), old_cart = store.empty_cart(), trail = List<Comparison>()
   for step in session.steps {
     new_cart.apply(step.change) catch refusal { fail RefusedStep { step, refusal } }
@@ -42,7 +72,11 @@ pub fn replay(shop: Shop, store: Store, session: Session) -> Finding {
   new_bill = new_cart.bill()
   entries = entries_of(new_cart.basket)
   orders = orders_to_try(entries.size)
-  refills = orders.map(order => refill(store, entries, order))
+  prove every order in orders { fills(order.map(at => entries[at]), new_cart.basket) } by {
+    any_order_fills(entries, order, new_cart.basket)
+  }
+
+  refills = refill_each(store, entries, orders)
   judgment = judge(old_bill, new_bill, refills)
   Finding {
     name: session.name,
@@ -63,14 +97,64 @@ pub fn replay(shop: Shop, store: Store, session: Session) -> Finding {
 
 // The changes that fill an empty cart with this basket, a whole line at a time.
 fn entries_of(basket: Basket) -> List<Change> {
+  claim fills(result, basket)
+
   basket.lines.map(line => Change.add(line.sku, line.quantity))
     + basket.coupons.map(code => Change.coupon(code))
 }
 
-fn refill(store: Store, entries: [Change], order: [Int]) -> Bill {
+proof fn any_order_fills(entries: [Change], order: [Int], basket: Basket) {
+  require fills(entries, basket), is_order(order, entries.size)
+  claim fills(order.map(at => entries[at]), basket)
+
+  prove every at, entry in entries { order.map(each => entries[each]).has(entry) } by {
+    prove order.has(at)
+  }
+}
+
+// Returns the old cart's bill for each order.
+fn refill_each(store: Store, entries: [Change], orders: [List<Int>]) -> List<Bill> {
+  proved require every order in orders { is_order(order, entries.size) }
+  claim result.size == orders.size
+  claim every at, order in orders {
+    any refill(_, changes) returned bill {
+      changes == order.map(entry => entries[entry]) and bill == result[at]
+    }
+  }
+
+  claim every refill(_, changes) returned bill {
+    result.has(bill) and any order in orders { changes == order.map(entry => entries[entry]) }
+  }
+
+  var bills = List<Bill>()
+  for done, order in orders {
+    invariant bills.size == done
+    invariant every at in 0..done {
+      any refill(_, changes) returned bill {
+        changes == orders[at].map(entry => entries[entry]) and bill == bills[at]
+      }
+    }
+
+    invariant every refill(_, changes) returned bill {
+      bills.has(bill) and any each in orders { changes == each.map(entry => entries[entry]) }
+    }
+
+    bills.push(refill(store, order.map(entry => entries[entry])))
+  }
+
+  bills
+}
+
+fn refill(store: Store, changes: [Change]) -> Bill {
+  // One empty old cart takes just these changes, in this order, and is then asked for its bill.
+  claim Store.empty_cart.calls.size == 1
+  claim OldCart.apply.calls.map(call => call.args.change) == changes
+  claim before OldCart.bill { OldCart.apply.calls.size == changes.size }
+  claim last OldCart.bill returned result
+
   var cart = store.empty_cart()
-  for entry in order {
-    cart.apply(entries[entry]) catch _ { panic("a cart accepts any part of a basket that it held") }
+  for change in changes {
+    cart.apply(change) catch _ { panic("a cart accepts any part of a basket that it held") }
   }
 
   cart.bill()
