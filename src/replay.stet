@@ -3,7 +3,7 @@ import ./basket { Basket }
 import ./cart { Cart }
 import ./legacy { Bill, Change, OldCart, Refusal, Store }
 import ./orders { is_order, orders_to_try }
-import ./pricing { Receipt }
+import ./pricing { Receipt, price }
 import ./sessions { Session, Step }
 import ./shop { Name, Shop }
 import ./verdicts { Verdict, is_same_deal, judge }
@@ -38,6 +38,33 @@ spec fn fills(changes: [Change], basket: Basket) -> Bool {
 }
 
 pub fn replay(shop: Shop, store: Store, session: Session) -> Finding {
+  // Both carts take the session's steps, all of them and in order.
+  claim before Cart.apply(_, change) { session.steps.get(Cart.apply.calls.size)?.change == change }
+  claim if succeeds { Cart.apply.calls.size == session.steps.size }
+  claim before OldCart.apply(_, change) {
+    if OldCart.apply.calls.size < session.steps.size {
+      session.steps[OldCart.apply.calls.size].change == change
+    }
+  }
+
+  claim before refill_each { OldCart.apply.calls.size == session.steps.size }
+
+  // The new bill is what the basket costs afresh.
+  claim if succeeds {
+    identical(result.receipt, price(shop, result.basket))
+      and result.new_bill.total == result.receipt.total()
+      and result.new_bill.gifts == result.receipt.gifts
+  }
+
+  // A mismatch is ordinary when no refill gets rid of it, and is never called an agreement.
+  claim if succeeds {
+    result.verdict.is_ordinary_mismatch
+      == (not is_same_deal(result.old_bill, result.new_bill)
+        and every refill(_, _) returned bill { not is_same_deal(bill, result.new_bill) })
+  }
+
+  claim if succeeds and result.verdict is :agree { is_same_deal(result.old_bill, result.new_bill) }
+
   // The basket is filled again at least once, and every refill holds just that basket.
   claim if succeeds { refill returned _ }
   claim if succeeds {
@@ -62,7 +89,9 @@ pub fn replay(shop: Shop, store: Store, session: Session) -> Finding {
   }
 
   var new_cart = Cart.new(shop, store), old_cart = store.empty_cart(), trail = List<Comparison>()
-  for step in session.steps {
+  for done, step in session.steps {
+    invariant Cart.apply.calls.size == done and OldCart.apply.calls.size == done
+
     new_cart.apply(step.change) catch refusal { fail RefusedStep { step, refusal } }
     old_cart.apply(step.change) catch _ { panic("both carts accept the same changes") }
     trail.push(Comparison { step, old_bill: old_cart.bill(), new_bill: new_cart.bill() })
