@@ -1,5 +1,5 @@
 import ./helpers { Move, ShopSketch, tea_shop }
-import ./shop { Money }
+import ./shop { Money, Quantity }
 
 // A slow, plain cart that handles one unit at a time, and uses neither Python nor pricing.
 type Model { units: List<Name> = [], codes: Set<Text> = Set() }
@@ -141,6 +141,46 @@ test "without promotions, both carts charge the same" (sketch: ShopSketch, moves
     old_cart.apply(move.change())
     expect cart.bill() == old_cart.bill()
   }
+}
+
+// A way to get a move wrong, or to type it differently.
+type Twist = upper_case | misspelled | huge(Quantity)
+
+fn twisted(move: Move, twist: Twist?) -> Change {
+  match (move.change(), twist) {
+    (:add(sku, quantity), some(:upper_case)) => :add(sku.upper_ascii(), quantity)
+    (:remove(sku, quantity), some(:upper_case)) => :remove(sku.upper_ascii(), quantity)
+    (:coupon(code), some(:upper_case)) => :coupon(code.upper_ascii())
+    (:drop(code), some(:upper_case)) => :drop(code.upper_ascii())
+    (:add(sku, quantity), some(:misspelled)) => :add("{sku}?", quantity)
+    (:remove(sku, quantity), some(:misspelled)) => :remove("{sku}?", quantity)
+    (:add(sku, _), some(:huge(quantity))) => :add(sku, quantity)
+    (:remove(sku, _), some(:huge(quantity))) => :remove(sku, quantity)
+    else => move.change()
+  }
+}
+
+test "with promotions, both carts hold the same lines, prices and coupons after every change" (
+  sketch: ShopSketch,
+  moves: List<(Move, Twist?)>,
+) {
+  shop = sketch.shop()
+  store = Store.open(shop)
+  var cart = Cart.new(shop, store), old_cart = store.empty_cart()
+  for (move, twist) in moves {
+    change = twisted(move, twist)
+    expect refusal_of(() => old_cart.apply(change)) == refusal_of(() => cart.apply(change))
+    expect old_cart.basket() == cart.basket
+
+    // The old bill starts from those lines' cost too.
+    bill = old_cart.bill()
+    expect bill.total + bill.discounts.sum(discount => discount.amount) == cart.receipt.subtotal()
+  }
+}
+
+fn refusal_of(attempt: fn() fails Refusal) -> Refusal? {
+  attempt() catch refusal { return refusal }
+  none
 }
 
 test "bundles, coupons and gifts leave with what earned them" {

@@ -46,6 +46,11 @@ def to_coupon(coupon):
             return cart.Coupon(coupon.code, to_cents(coupon.min_spend), amount=to_cents(amount))
 
 
+def to_lines(held):
+    lines = held.lines.values()
+    return [Line(line.sku, line.quantity, to_money(line.unit_price)) for line in lines]
+
+
 class Store:
     def __init__(self, shop):
         self.catalog = items.Catalog(map(to_product, shop.products))
@@ -80,8 +85,7 @@ class Items:
         refusing(self.held.remove, sku, quantity)
 
     def lines(self):
-        lines = self.held.lines.values()
-        return [Line(line.sku, line.quantity, to_money(line.unit_price)) for line in lines]
+        return to_lines(self.held)
 
 
 class OldCart:
@@ -106,3 +110,9 @@ class OldCart:
             [Discount(name, to_money(amount)) for name, amount in discounts],
             sorted(gift.sku for gift in self.cart.gifts),
         )
+
+    def held_lines(self):
+        return to_lines(self.cart.items)
+
+    def held_coupons(self):
+        return [*self.cart.coupons, *self.cart.waiting_coupons]

@@ -1,5 +1,5 @@
 // The way into the old Python cart, which is in legacy/. legacy.py answers the port.
-import ./basket { Line }
+import ./basket { Basket, Line }
 import ./shop { Amount, Name, Quantity, Shop }
 
 // Two products' SKUs differ only by case, or not at all.
@@ -40,4 +40,11 @@ pub port Legacy {
 
   OldCart.apply(edit self, change: Change) fails Refusal
   OldCart.bill(self) readonly -> Bill
+  OldCart.held_lines(self) readonly -> List<Line>
+
+  // Returns every code that's entered, whether or not it has reached its minimum.
+  OldCart.held_coupons(self) readonly -> List<Name>
 }
+
+// What the old cart holds, in the new one's terms. It's none if a product has two lines.
+pub fn OldCart.basket(self) -> Basket? { Basket.of(@held_lines(), @held_coupons()) }

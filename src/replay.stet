@@ -97,6 +97,9 @@ pub fn replay(shop: Shop, store: Store, session: Session) -> Finding {
     trail.push(Comparison { step, old_bill: old_cart.bill(), new_bill: new_cart.bill() })
   }
 
+  // Otherwise a verdict would blame the promotions for a difference in the goods.
+  if old_cart.basket() != new_cart.basket { panic("both carts hold the same basket") }
+
   old_bill = old_cart.bill()
   new_bill = new_cart.bill()
   entries = entries_of(new_cart.basket)
