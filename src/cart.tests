@@ -1,4 +1,4 @@
-import ./helpers { Move, ShopSketch, tea_shop }
+import ./helpers { Move, ShopSketch, WideMove, WideSketch, tea_shop }
 import ./shop { Money, Quantity }
 
 // A slow, plain cart that handles one unit at a time, and uses neither Python nor pricing.
@@ -110,15 +110,14 @@ fn Model.checkout(self, shop: Shop) -> (Bill, Owed) {
   (Bill { total: Money.units(total), discounts, gifts: gifts.sorted() }, owed)
 }
 
-test "the cart agrees with the model after every change" (sketch: ShopSketch, moves: List<Move>) {
-  shop = sketch.shop()
+fn compare_with_model(shop: Shop, changes: [Change]) {
   store = Store.open(shop)
   var cart = Cart.new(shop, store), model = Model {}
-  for move in moves {
-    if model.apply(move.change()) {
-      cart.apply(move.change())
+  for change in changes {
+    if model.apply(change) {
+      cart.apply(change)
     } else {
-      expect cart.apply(move.change()) fails :not_in_cart | :not_entered
+      expect cart.apply(change) fails :not_in_cart | :not_entered
     }
 
     (bill, owed) = model.checkout(shop)
@@ -126,6 +125,14 @@ test "the cart agrees with the model after every change" (sketch: ShopSketch, mo
     expect Map.of(cart.receipt.rows, row => (row.line.sku, (row.line.cost() - row.discount).units))
       == owed
   }
+}
+
+test "the cart agrees with the model after every change" (sketch: ShopSketch, moves: List<Move>) {
+  compare_with_model(sketch.shop(), moves.map(move => move.change()))
+}
+
+test "the cart agrees with the model in a wide shop" (sketch: WideSketch, moves: List<WideMove>) {
+  compare_with_model(sketch.shop(), moves.map(move => move.change()))
 }
 
 test "without promotions, both carts charge the same" (sketch: ShopSketch, moves: List<Move>) {

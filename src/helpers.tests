@@ -28,17 +28,18 @@ pub data ShopSketch {
 
 pub type Move = add(Sku, Few) | remove(Sku, Few) | coupon(Code) | drop(Code)
 
-fn GoodsSketch.goods(self) -> Goods {
+fn GoodsSketch.goods(self, suffix: Str) -> Goods {
   var goods = Map<Name, Quantity>()
-  for (sku, quantity) in [@first, @second] { goods[sku.name] = quantity }
+  for (sku, quantity) in [@first, @second] { goods[sku.name + suffix] = quantity }
   goods
 }
 
-pub fn ShopSketch.shop(self) -> Shop {
+// Every name in the shop ends with the suffix.
+pub fn ShopSketch.shop(self, suffix: Str = "") -> Shop {
   var shop = Shop { products: [] }
   for at, (usual, bulk) in @prices {
     shop.products.push(Product {
-      sku: Sku.all[at].name,
+      sku: Sku.all[at].name + suffix,
       price: Money.units(usual),
       bulk: [BulkPrice { at_least: 4, price: Money.units(bulk) }],
     })
@@ -47,16 +48,16 @@ pub fn ShopSketch.shop(self) -> Shop {
   // The names count down, so that their order isn't the order in the list.
   for at, bundle in @bundles {
     shop.bundles.push(Bundle {
-      name: "bundle{3 - at}",
+      name: "bundle{3 - at}{suffix}",
       priority: bundle.priority,
-      goods: bundle.goods.goods(),
+      goods: bundle.goods.goods(suffix),
       price: Money.units(bundle.price),
     })
   }
 
   for at, coupon in @coupons {
     shop.coupons.push(Coupon {
-      code: Code.all[2 - at].name,
+      code: Code.all[2 - at].name + suffix,
       priority: coupon.priority,
       off: if coupon.percent is some(percent) {
         :percent(percent)
@@ -68,17 +69,35 @@ pub fn ShopSketch.shop(self) -> Shop {
   }
 
   for (sku, purchase) in @gifts {
-    shop.gifts.push(Gift { sku: sku.name, purchase: purchase.goods() })
+    shop.gifts.push(Gift { sku: sku.name + suffix, purchase: purchase.goods(suffix) })
   }
 
   shop
 }
 
-pub fn Move.change(self) -> Change {
+pub fn Move.change(self, suffix: Str = "") -> Change {
   match self {
-    :add(sku, quantity) => :add(sku.name, quantity)
-    :remove(sku, quantity) => :remove(sku.name, quantity)
-    :coupon(code) => :coupon(code.name)
-    :drop(code) => :drop(code.name)
+    :add(sku, quantity) => :add(sku.name + suffix, quantity)
+    :remove(sku, quantity) => :remove(sku.name + suffix, quantity)
+    :coupon(code) => :coupon(code.name + suffix)
+    :drop(code) => :drop(code.name + suffix)
   }
 }
+
+// A wide shop joins two small ones, so that a basket can have twelve lines and coupons.
+pub type Aisle = left | right
+pub data WideSketch { left: ShopSketch, right: ShopSketch }
+pub data WideMove { aisle: Aisle, move: Move }
+
+pub fn WideSketch.shop(self) -> Shop {
+  left = @left.shop("-left")
+  right = @right.shop("-right")
+  Shop {
+    products: left.products + right.products,
+    bundles: left.bundles + right.bundles,
+    coupons: left.coupons + right.coupons,
+    gifts: left.gifts + right.gifts,
+  }
+}
+
+pub fn WideMove.change(self) -> Change { @move.change("-{@aisle.name}") }

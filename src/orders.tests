@@ -7,7 +7,15 @@ test "each order has every entry once, and none is repeated" {
 }
 
 test "a large basket has any three entries tried in every order" {
-  (a, b, c) = (each(0..8), each(0..8), each(0..8))
-  if a == b or b == c or a == c { return }
-  expect orders_to_try(8).any(order => order.filter(at => [a, b, c].has(at)) == [a, b, c])
+  entries = each(7..=12)
+  var seen = Set<(Int, Int, Int)>()
+  for order in orders_to_try(entries) {
+    for a in 0..entries {
+      for b in a + 1..entries {
+        for c in b + 1..entries { _ = seen.add((order[a], order[b], order[c])) }
+      }
+    }
+  }
+
+  expect seen.size == entries * (entries - 1) * (entries - 2)
 }

@@ -1,4 +1,4 @@
-import ./helpers { Move, ShopSketch, tea_shop }
+import ./helpers { Move, ShopSketch, WideMove, WideSketch, tea_shop }
 import ./sessions { line_for, read_sessions }
 import ./shop { Amount, Money, Quantity }
 
@@ -84,13 +84,55 @@ fn session_of(shop: Shop, store: Store, changes: [Change]) -> Session {
   session
 }
 
-test "a witness can be replayed, to the same basket and new bill, and another old one" (
-  sketch: ShopSketch,
-  moves: List<Move>,
-) {
-  shop = sketch.shop()
-  store = Store.open(shop)
-  finding = replay(shop, store, session_of(shop, store, moves.map(move => move.change())))
+// Adds products and coupons that the session lacks, until it has too many to try every order.
+fn widened(shop: Shop, store: Store, session: Session) -> Session {
+  var cart = Cart.new(shop, store), changes = session.steps.map(step => step.change)
+  for change in changes { cart.apply(change) }
+
+  missing = shop.products
+      .filter(product => not cart.basket.lines.any(line => line.sku == product.sku))
+      .map(product => Change.add(product.sku, 2))
+    + shop.coupons
+      .filter(coupon => not cart.basket.coupons.has(coupon.code))
+      .map(coupon => Change.coupon(coupon.code))
+  held = cart.basket.lines.size + cart.basket.coupons.size
+  session_of(shop, store, changes + missing.first_items(max(7 - held, 0)))
+}
+
+fn old_cart_after(store: Store, changes: [Change]) -> OldCart {
+  var cart = store.empty_cart()
+  for change in changes { cart.apply(change) }
+  cart
+}
+
+fn deal(bill: Bill) -> (Amount, List<Name>) { (bill.total, bill.gifts.sorted()) }
+
+// Fills the old cart itself, and checks the finding against the table of verdicts in README.md.
+fn check_verdict(store: Store, session: Session, finding: Finding) {
+  old_bill = old_cart_after(store, session.steps.map(step => step.change)).bill()
+  expect finding.old_bill == old_bill
+
+  entries = finding.basket.lines.map(line => Change.add(line.sku, line.quantity))
+    + finding.basket.coupons.map(code => Change.coupon(code))
+  var deals = List<(Amount, List<Name>)>()
+  for order in orders_to_try(entries.size) {
+    cart = old_cart_after(store, order.map(at => entries[at]))
+    expect cart.basket() == finding.basket
+    deals.push(deal(cart.bill()))
+  }
+
+  differing = deals.count(each => each != deal(old_bill))
+  expect (finding.orders_that_differ, finding.orders_tried) == (differing, deals.size)
+  expect finding.verdict
+    == match (differing > 0, (deals + [deal(old_bill)]).has(deal(finding.new_bill))) {
+      (false, true) => :agree
+      (false, false) => :ordinary
+      (true, true) => :history
+      (true, false) => :both
+    }
+}
+
+fn check_witness(shop: Shop, store: Store, finding: Finding) {
   expect finding.verdict.depends_on_history == (finding.witness is not none)
   witness = finding.witness else return
 
@@ -100,6 +142,43 @@ test "a witness can be replayed, to the same basket and new bill, and another ol
   expect other.old_bill == witness.bill
   expect (other.old_bill.total, other.old_bill.gifts)
     != (finding.old_bill.total, finding.old_bill.gifts)
+}
+
+test "a witness can be replayed, to the same basket and new bill, and another old one" (
+  sketch: ShopSketch,
+  moves: List<Move>,
+) {
+  shop = sketch.shop()
+  store = Store.open(shop)
+  check_witness(
+    shop,
+    store,
+    replay(shop, store, session_of(shop, store, moves.map(move => move.change()))),
+  )
+}
+
+test "every refill holds the basket, and the verdict follows from their deals" (
+  sketch: ShopSketch,
+  moves: List<Move>,
+) {
+  shop = sketch.shop()
+  store = Store.open(shop)
+  session = session_of(shop, store, moves.map(move => move.change()))
+  check_verdict(store, session, replay(shop, store, session))
+}
+
+test "sampled orders give a true verdict and witness too" (
+  sketch: WideSketch,
+  moves: List<WideMove>,
+) {
+  shop = sketch.shop()
+  store = Store.open(shop)
+  session = widened(shop, store, session_of(shop, store, moves.map(move => move.change())))
+  finding = replay(shop, store, session)
+  entries = finding.basket.lines.size + finding.basket.coupons.size
+  expect entries > 6 and finding.orders_tried == 2 * entries
+  check_verdict(store, session, finding)
+  check_witness(shop, store, finding)
 }
 
 test "no price or quantity is large enough to crash a replay" (
