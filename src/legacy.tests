@@ -1,5 +1,5 @@
 import ./helpers { tea_shop }
-import ./shop { BulkPrice, Product }
+import ./shop { BulkPrice, Money, Product }
 
 fn open_store() -> Store {
   Store.open(Shop {
@@ -30,6 +30,37 @@ test "a bulk price comes and goes with the quantity" {
   expect items.lines() == [Line { sku: "TEA", quantity: 4, unit_price: 4.50 }]
   items.remove("TEA", 4)
   expect items.lines().is_empty()
+}
+
+test "a line gets the lowest price that it qualifies for, in whatever order they're listed" {
+  bulk: List<BulkPrice> = [
+    BulkPrice { at_least: 2, price: 6 },
+    BulkPrice { at_least: 3, price: 4 },
+    BulkPrice { at_least: 4, price: 3 },
+    BulkPrice { at_least: 5, price: 3.50 },
+  ]
+  products: List<Product> = [Product { sku: "TEA", price: 5, bulk: each(bulk, bulk.reversed()) }]
+  var items = Store.open(Shop { products }).no_items(), prices = List<Amount>()
+  for _ in 0..5 {
+    items.add("TEA", 1)
+    prices.push(items.lines()[0].unit_price)
+  }
+
+  expect prices == [5, 5, 4, 3, 3]
+}
+
+test "a subtotal can't pass the largest, by one cent or by losing a bulk price" {
+  largest = Money.units(Int.max_value())
+  products: List<Product> = [
+    Product { sku: "GEM", price: largest, bulk: [BulkPrice { at_least: 3, price: 0 }] },
+    Product { sku: "PIN", price: 0.01 },
+  ]
+  var items = Store.open(Shop { products }).no_items()
+  items.add("GEM", 3)
+  expect items.remove("GEM", 1) fails :too_large
+  items.remove("GEM", 2)
+  expect items.add("PIN", 1) fails :too_large
+  expect items.lines() == [Line { sku: "GEM", quantity: 1, unit_price: largest }]
 }
 
 test "a refused change leaves the items alone" {

@@ -34,6 +34,25 @@ test "carts that agree get only a summary" with scenarios {
   })
 }
 
+test "any one verdict but agree makes it exit with 1, though sessions share a name" with scenarios {
+  (steps, counts) = each(
+    ("add 3 MUG\ncoupon FIVER", "ordinary 1, history 0, both 0"),
+    ("add 2 HONEY\nremove 1 HONEY", "ordinary 0, history 1, both 0"),
+    ("add 2 HONEY\nremove 1 HONEY\ncoupon TENOFF", "ordinary 0, history 0, both 1"),
+  )
+  with_tool(() => {
+    ran = run_command("shop -", input: "session ann\nsession ann\n{steps}\nsession ann\n")
+    expect ran.exit_code == 1 and ran.stdout.ends_with("\n3 sessions: agree 2, {counts}\n")
+  })
+}
+
+test "six lines and coupons are tried in every order" with scenarios {
+  with_tool(() => {
+    input = "session ann\nadd 1 POT\nadd 2 TEA\nadd 1 MUG\nadd 1 HONEY\ncoupon TENOFF\ncoupon FIVER"
+    expect run_command("shop -", input: input).stdout.contains("of 720 possible orders")
+  })
+}
+
 test "a report says when its orders were only a sample" with scenarios {
   with_tool(() => {
     input = "session ann\nadd 1 POT\nadd 2 TEA\nadd 1 MUG\nadd 1 HONEY\nadd 1 SPOON\ncoupon TENOFF\ncoupon FIVER"
@@ -52,6 +71,21 @@ test "a step that can't be taken stops the run" with scenarios {
   with_tool(() => {
     expect run_command("shop -", input: "session ann\n{line}")
       == refused("line 2: {line}: {reason}")
+  })
+}
+
+test "the sessions before a refused step aren't reported either" with scenarios {
+  with_tool(() => {
+    input = "session dev\nadd 3 MUG\ncoupon FIVER\nsession ann\nremove 1 MUG"
+    expect run_command("--details shop -", input: input)
+      == refused("line 5: remove 1 MUG: the cart doesn't have that many")
+  })
+}
+
+test "a wrong command line exits with 2" with scenarios {
+  with_tool(() => {
+    ran = run_command(each("shop", "shop sessions more", "--detail shop sessions"))
+    expect ran.exit_code == 2 and ran.stdout == ""
   })
 }
 

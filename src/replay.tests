@@ -73,6 +73,15 @@ test "twins have the same basket and coupons, and different deals" {
   expect unequal_twins(findings) == [[0, 3]]
 }
 
+test "twins are listed together if any one of them got another deal" {
+  odd_one = each(0..3)
+  findings = List.filled_by(
+    3,
+    at => replayed(if at == odd_one { "add 3 HONEY, remove 2 HONEY" } else { "add 1 HONEY" }),
+  )
+  expect unequal_twins(findings) == [[0, 1, 2]]
+}
+
 // Leaves out the moves that a cart would refuse.
 fn session_of(shop: Shop, store: Store, changes: [Change]) -> Session {
   var cart = Cart.new(shop, store), session = Session { name: "s" }

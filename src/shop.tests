@@ -15,6 +15,11 @@ test "the example is read" {
   ]
 }
 
+test "priority is 0 unless it's given" {
+  shop = Shop.read(example_shop.replace(`"priority": 20,`, "").replace(`"priority": 2,`, ""))
+  expect shop.bundles[0].priority == 0 and shop.coupons[0].priority == 0
+}
+
 test "promotions have their own names, and name real products" {
   expect objection("cuppa", "tea-party") == "there's more than one bundle named tea-party"
   expect objection("FIVER", "TENOFF") == "there's more than one coupon named TENOFF"
