@@ -82,8 +82,8 @@ test "two SKUs can't differ only by case" {
 }
 
 // These pin the old cart's faults, since the command has nothing to find without them.
-fn old_bill(changes: [Change]) -> Bill {
-  var cart = Store.open(tea_shop()).empty_cart()
+fn old_bill(changes: [Change], shop: Shop = tea_shop()) -> Bill {
+  var cart = Store.open(shop).empty_cart()
   for change in changes { cart.apply(change) }
   cart.bill()
 }
@@ -93,6 +93,17 @@ test "the first bundle to be complete keeps its units" {
     == Bill { total: 36, discounts: [Discount { name: "tea-party", amount: 6 }], gifts: [] }
   expect old_bill([:add("MUG", 1), :add("TEA", 2), :add("POT", 1)])
     == Bill { total: 40.50, discounts: [Discount { name: "cuppa", amount: 1.50 }], gifts: [] }
+}
+
+test "bundles that are complete at once go by priority and name, if they save something" {
+  changes: List<Change> = [:add("MUG", 1), :add("POT", 1), :add("TEA", 2)]
+  cuppa: List<Discount> = [Discount { name: "cuppa", amount: 1.50 }]
+  expect old_bill(changes).discounts == [Discount { name: "tea-party", amount: 6 }]
+
+  var tied = tea_shop(), no_saving = tea_shop()
+  tied.bundles[0].priority = tied.bundles[1].priority
+  no_saving.bundles[0].price = 33
+  expect old_bill(changes, each(tied, no_saving)).discounts == cuppa
 }
 
 test "a bundle only detaches with the last of a product" {
@@ -115,6 +126,14 @@ test "coupons stack in the order that they attached" {
 test "a gift outlasts part of its purchase" {
   expect old_bill([:add("HONEY", 2), :remove("HONEY", 1)]).gifts == ["SPOON"]
   expect old_bill([:add("HONEY", 2), :remove("HONEY", 2)]).gifts.is_empty()
+}
+
+test "a gift only leaves with the product that arrived last" {
+  var shop = tea_shop()
+  shop.gifts[0].purchase = Map.of_pairs([("MUG", 1), ("POT", 1)])
+  purchase: List<Change> = [:add("MUG", 1), :add("POT", 1)]
+  expect old_bill(purchase + [:remove("MUG", 1)], shop).gifts == ["SPOON"]
+  expect old_bill(purchase + [:remove("POT", 1)], shop).gifts.is_empty()
 }
 
 test "the old cart drops half a cent, and wants more than the minimum" {

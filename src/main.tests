@@ -142,3 +142,11 @@ test "--details shows each step, and the new receipt's lines" with scenarios {
     expect run_command("--details shop -", input: input) == CommandResult { stdout: expected }
   })
 }
+
+test "--details marks a step at which only a gift differs" with scenarios {
+  with_tool(() => {
+    ran = run_command("--details shop -", input: "session cleo\nadd 2 HONEY\nremove 1 HONEY")
+    expect ran.stdout.lines().filter(line => line.ends_with("differs"))
+      == ["     3  remove 1 HONEY   6.25 + free SPOON                6.25  differs"]
+  })
+}

@@ -1,10 +1,9 @@
 import ./helpers { Move, ShopSketch, WideMove, WideSketch, tea_shop }
 import ./sessions { line_for, read_sessions }
-import ./shop { Amount, Money, Quantity }
+import ./shop { Amount, Gift, Money, Product, Quantity }
 
 // Replays a session in the tea shop. Its lines are separated by commas, and numbered from 2.
-fn replayed(lines: Str) -> Finding {
-  shop = tea_shop()
+fn replayed(lines: Str, shop: Shop = tea_shop()) -> Finding {
   store = Store.open(shop)
   replay(shop, store, read_sessions("session s\n" + lines.replace(",", "\n"))[0])
 }
@@ -12,6 +11,32 @@ fn replayed(lines: Str) -> Finding {
 test "the carts agree where no promotions compete" {
   finding = replayed(each("", "add 1 MUG, add 1 TEA, coupon TENOFF", "add 2 HONEY"))
   expect finding.verdict == :agree and finding.parting_step() is none
+}
+
+// Python and Stet each sort their own gifts. If they sorted differently, that would be a mismatch.
+test "the carts agree on gifts that repeat, or whose names aren't all capitals" {
+  var shop = tea_shop()
+  for sku in ["jam", "Éclair", "\u{1f375}", "\u{ff21}"] {
+    shop.products.push(Product { sku, price: 1 })
+    for purchase in ["MUG", "POT"] {
+      shop.gifts.push(Gift { sku, purchase: Map.of_pairs([(purchase, 1)]) })
+    }
+  }
+
+  finding = replayed("add 1 POT, add 1 MUG, add 2 HONEY", shop)
+  expect finding.verdict == :agree and finding.old_bill.gifts.size == 9
+}
+
+test "one total that's reached by other discounts is no mismatch, and no history" {
+  var shop = tea_shop()
+  shop.coupons[0].off = :amount(1)
+  findings = ["coupon FIVER, coupon TENOFF", "coupon TENOFF, coupon FIVER"].map(
+    coupons => replayed("add 4 MUG, {coupons}", shop)
+  )
+  expect findings[0].old_bill != findings[0].new_bill
+    and findings[0].old_bill != findings[1].old_bill
+  expect findings.all(finding => finding.verdict == :agree and finding.parting_step() is none)
+  expect unequal_twins(findings).is_empty()
 }
 
 test "rounding and the minimum spend are ordinary mismatches" {
