@@ -23,12 +23,8 @@ fn every_order(entries: Size) -> List<List<Int>> {
 
   var orders: List<List<Int>> = [[]]
   for entry in 0..entries {
-    invariant not orders.is_empty(), every order in orders { is_order(order, entry) }
-
     var longer = List<List<Int>>()
     for order in orders {
-      invariant every each in longer { is_order(each, entry + 1) }
-
       for at in reverse 0..=order.size { longer.push(order[..at] + [entry] + order[at..]) }
     }
 
@@ -47,10 +43,6 @@ fn rotations_both_ways(entries: Size) -> List<List<Int>> {
     prove every at in 0..entries { order.has(at) } by {
       prove order[if at >= first { at - first } else { at + entries - first }] == at
     }
-  }
-
-  prove every order in forward { is_order(order.reversed(), entries) } by {
-    prove every at, entry in order { order.reversed()[entries - 1 - at] == entry }
   }
 
   forward + forward.map(order => order.reversed())

@@ -3,9 +3,9 @@ part proofs/pricing
 
 import ./basket { Basket, Line, includes }
 import ./rules {
-  bundle_had_its_turn, bundle_outranks, cents_saved, saves_its_due, taken_by_turn, units_in,
-  cents_off, coupon_outranks, coupon_had_its_turn, is_earned, is_in_proportion, qualifies,
-  saved_by_turn, stack_up, units_earned,
+  bundle_had_its_turn, bundle_outranks, cents_off, cents_saved, coupon_had_its_turn,
+  coupon_outranks, is_earned, is_in_proportion, qualifies, saves_its_due, stack_up, taken_by_turn,
+  units_earned, units_in,
 }
 import ./shop { Amount, Bundle, Coupon, Gift, Goods, Money, Name, Shop }
 
@@ -245,12 +245,6 @@ fn times_possible(rows: [Row], goods: Goods) -> Int {
 
   var times: Int? = none
   for at, row in rows {
-    invariant if times is some(most) {
-      any done in rows[..at] {
-        done.bundled + (most + 1) * units_wanted(goods, done.line.sku) > done.line.quantity
-      }
-    }
-
     invariant every done in rows[..at] {
       if goods.get(done.line.sku) is some(wanted) {
         times is some(most) and done.bundled + most * wanted <= done.line.quantity
@@ -288,18 +282,11 @@ fn Receipt.apply_coupons(edit self, coupons: [Coupon]) {
   for at, coupon in coupons {
     invariant @cents_after_bundles() == to_pay
     invariant every use in @coupons { coupons[..at].has(use.coupon) }
-    invariant @coupons.sorted((a, b) => coupon_outranks(a.coupon, b.coupon))
-    invariant stack_up(@coupons, to_pay)
     invariant every done in coupons[..at] { coupon_had_its_turn(done, @coupons, to_pay) }
-    invariant if coupons.all_distinct(each => each.code) {
-      @coupons.all_distinct(use => use.coupon.code)
-    }
 
     spec earlier = @coupons
     prove every use in earlier { not coupon_outranks(coupon, use.coupon) }
-    prove saved_by_turn(coupon, earlier) == earlier.sum(use => use.saving.units)
     @apply_coupon(coupon)
-    prove coupon_had_its_turn(coupon, @coupons, to_pay)
     prove every done in coupons[..at] { coupon_had_its_turn(done, @coupons, to_pay) } by {
       if @coupons.last() is some(use) { coupon_keeps_its_turn(done, earlier, use, to_pay) }
     }

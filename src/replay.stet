@@ -138,10 +138,6 @@ fn entries_of(basket: Basket) -> List<Change> {
 proof fn any_order_fills(entries: [Change], order: [Int], basket: Basket) {
   require fills(entries, basket), is_order(order, entries.size)
   claim fills(order.map(at => entries[at]), basket)
-
-  prove every at, entry in entries { order.map(each => entries[each]).has(entry) } by {
-    prove order.has(at)
-  }
 }
 
 // Returns the old cart's bill for each order.
@@ -158,23 +154,7 @@ fn refill_each(store: Store, entries: [Change], orders: [List<Int>]) -> List<Bil
     result.has(bill) and any order in orders { changes == order.map(entry => entries[entry]) }
   }
 
-  var bills = List<Bill>()
-  for done, order in orders {
-    invariant bills.size == done
-    invariant every at in 0..done {
-      any refill(_, changes) returned bill {
-        changes == orders[at].map(entry => entries[entry]) and bill == bills[at]
-      }
-    }
-
-    invariant every refill(_, changes) returned bill {
-      bills.has(bill) and any each in orders { changes == each.map(entry => entries[entry]) }
-    }
-
-    bills.push(refill(store, order.map(entry => entries[entry])))
-  }
-
-  bills
+  orders.map(order => refill(store, order.map(entry => entries[entry])))
 }
 
 fn refill(store: Store, changes: [Change]) -> Bill {

@@ -1,10 +1,10 @@
-// Which promotions a basket gets, and what they save, as README.md and NOTES.md put it. Only the
-// claims on `price` use these. They call none of its helpers, so that a slip can't be in both.
+// Which promotions a basket gets, and what they save, as README.md and NOTES.md put it. Only
+// pricing's claims use these. They call none of its helpers, so that a slip can't be in both.
 import ./basket { Basket, Line, includes }
 import ./pricing { BundleUse, CouponUse }
 import ./shop { Bundle, Coupon, Gift, Name, Reduction }
 
-pub spec fn subtotal_cents(lines: [Line]) -> Int {
+spec fn subtotal_cents(lines: [Line]) -> Int {
   lines.sum(line => line.unit_price.units * line.quantity)
 }
 
@@ -40,6 +40,7 @@ pub spec fn bundle_had_its_turn(bundle: Bundle, uses: [BundleUse], lines: [Line]
   }
 }
 
+// How many of the line's units are in this bundle and those above it.
 pub spec fn taken_by_turn(bundle: Bundle, uses: [BundleUse], line: Line) -> Int {
   uses.sum(use => if bundle_outranks(bundle, use.bundle) {
     0
@@ -79,7 +80,8 @@ pub spec fn coupon_had_its_turn(coupon: Coupon, uses: [CouponUse], to_pay: Int) 
     or cents_off(coupon.off, to_pay - saved_by_turn(coupon, uses)) <= 0
 }
 
-pub spec fn saved_by_turn(coupon: Coupon, uses: [CouponUse]) -> Int {
+// What the coupons that it doesn't outrank have saved.
+spec fn saved_by_turn(coupon: Coupon, uses: [CouponUse]) -> Int {
   uses.sum(use => if coupon_outranks(coupon, use.coupon) { 0 } else { use.saving.units })
 }
 

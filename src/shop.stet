@@ -70,7 +70,6 @@ fn refuse_repeats(kind: Str, names: [Name]) {
   var seen = Set<Text>()
   for at, name in names {
     invariant every each: Name { seen.has(each) == names[..at].has(each) }
-    invariant names[..at].all_distinct(each => each)
 
     if seen.has(name) {
       fail InvalidShop { reason: "there's more than one {kind} named {name}" }

@@ -4,17 +4,11 @@ part of pricing
 proof fn bundle_keeps_its_turn(bundle: Bundle, uses: [BundleUse], next: BundleUse, lines: [Line]) {
   require bundle_had_its_turn(bundle, uses, lines), next.times >= 0
   claim bundle_had_its_turn(bundle, uses + [next], lines)
-
-  prove every line in lines {
-    taken_by_turn(bundle, uses + [next], line) >= taken_by_turn(bundle, uses, line)
-  }
 }
 
 proof fn coupon_keeps_its_turn(coupon: Coupon, uses: [CouponUse], next: CouponUse, to_pay: Int) {
   require coupon_had_its_turn(coupon, uses, to_pay)
   claim coupon_had_its_turn(coupon, uses + [next], to_pay)
-
-  prove saved_by_turn(coupon, uses + [next]) >= saved_by_turn(coupon, uses)
 }
 
 proof fn cost_of_sets(lines: [Line], bundle: Bundle, times: Int, cents: [Int]) {
