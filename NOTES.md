@@ -23,6 +23,7 @@
   remainders, and then to the first SKU.
 - A unit that's in a bundle still counts toward a gift, a bulk price and a minimum spend.
 - A gift isn't a line. It adds nothing to the subtotal or the discount, and earns nothing.
+- Two gifts of one product are two free units, and each leaves with its own purchase.
 - A session may type a SKU in any case. Coupon codes, and SKUs in promotions, must match exactly.
 - Names, SKUs and codes are one word, with no comma. Two sessions may have the same name.
 - Entering a coupon twice changes nothing. One that's below its minimum stays entered, and waits.

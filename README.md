@@ -60,22 +60,49 @@ A session starts with `session NAME`. Each line after that is `add COUNT SKU`, `
 - **A gift** is one free unit, for as long as the basket holds its `purchase`.
 
 ## How sure it is
+The proofs cover the Stet code, for calls that return. They take Python's answers as given, and they
+start from a shop and sessions that have been read, and end before anything is printed.
+
 Proved, for the new cart:
 - Two carts in one shop with the same lines, unit prices and coupons have the same receipt, whatever
   happened to them before.
-- No unit counts toward two bundles, and a bundle is only used if the basket holds its goods.
-- A product is among the gifts exactly when the basket holds a purchase that earns it.
+- Its lines are the ones that Python returned after the last change. Any of the shop's coupons can
+  be entered, counts once, and stays until it's dropped. A refused change leaves its basket alone.
+- No unit counts toward two bundles, and a bundle is only used if the shop offers it and the basket
+  holds its goods. It saves what those goods cost above its price.
+- Bundles go by priority, and then by name. Each one that saves something repeats until too few
+  units are left for it, and never loses a unit to one below it.
+- A coupon is only used if it was entered and its minimum is spent. Each such coupon is taken once,
+  after the bundles and by priority, off what's left to pay, unless it would save nothing.
+- A product is among the gifts exactly when the basket holds a purchase that earns it, with one free
+  unit for each gift that's earned.
 - The line discounts add up exactly to the total discount, which is what the bundles and coupons
   saved. The total is the lines' cost less that. No line's discount is negative or above its cost.
+- As a bundle or a coupon is applied, each line's share of it is within a cent of its proportion.
 
-Proved, given the bills that Python returned: history is blamed exactly when a refill's deal differs
-from the session's, and the verdict is never `agree` if the two carts' deals differ.
+Most of those are claims on `price`, in src/pricing.stet, and src/rules.stet defines their terms.
+
+Proved, for a replay:
+- Both carts are given the session's steps, all of them and in order.
+- There's at least one refill. Each gives an empty old cart every line and coupon of the session's
+  basket, and nothing else, whether the orders are sampled or not.
+- History is blamed exactly when a refill's deal differs from the session's, and the refill that's
+  kept to show it is one of those. A mismatch is ordinary exactly when neither the session nor a
+  refill gets the new deal. The verdict is never `agree` if the two carts' deals differ.
 
 Only tested:
-- All of the Python, including that its quantities and unit prices don't depend on history.
-- Which coupons a cart holds, which bundles and coupons apply, and what each saves. A plain model
-  checks these after every change of generated sessions.
-- How a saving is shared among lines, that a refill has the session's basket, reading and printing.
+- All of the Python, including that its quantities and unit prices don't depend on history, and that
+  a refill leaves the old cart holding the basket.
+- That both carts hold the same lines, prices and coupons after every step, and refuse the same
+  changes. Generated sessions check this in shops that have promotions.
+- Which line gets a spare cent. A plain model checks the bill and each line's discount after every
+  change of generated sessions.
+- That the old bill which is judged is the one from checkout, and the counts of orders. Generated
+  sessions check these and the verdict, both with every order and with sampled ones.
+- That every order is tried for up to six entries, and that a sample has any three in every order.
+  The latter is tested for 7 to 12 entries.
+- Where the carts parted, which sessions had one basket, reading, printing and the exit code.
 
-Checked on every call: Python returns one line for each product, and no negative amount. The Python
-runs in a sandbox, without your files or the network.
+Checked as it runs: at each checkout, both carts hold the same lines, unit prices and coupons. On
+every call, Python returns one line for each product, and no negative amount. The Python runs in a
+sandbox, without your files or the network.
