@@ -1,6 +1,6 @@
 import ./helpers { Move, ShopSketch, WideMove, WideSketch, tea_shop }
 import ./sessions { line_for, read_sessions }
-import ./shop { Amount, Gift, Money, Product, Quantity }
+import ./shop { Amount, Bundle, Coupon, Gift, Money, Product, Quantity }
 
 // Replays a session in the tea shop. Its lines are separated by commas, and numbered from 2.
 fn replayed(lines: Str, shop: Shop = tea_shop()) -> Finding {
@@ -80,6 +80,34 @@ test "history is found in a basket that has too many orders to try" {
     "add 1 POT, add 2 TEA, add 1 MUG, add 1 HONEY, add 1 SPOON, coupon TENOFF, coupon FIVER"
   )
   expect finding.verdict.depends_on_history and finding.orders_tried == 14
+}
+
+// Two mugs or two teas are a bundle too, though a mug and a tea come first.
+fn shop_with_pairs() -> Shop {
+  var shop = tea_shop()
+  shop.bundles.push(Bundle { name: "two-mugs", goods: Map.of_pairs([("MUG", 2)]), price: 17.50 })
+  shop.bundles.push(Bundle { name: "two-teas", goods: Map.of_pairs([("TEA", 2)]), price: 8.50 })
+  shop
+}
+
+test "a mismatch isn't ordinary if picking up a bundle at a time avoids it" {
+  lucky = replayed("add 1 MUG, add 1 TEA, add 1 MUG, add 1 TEA", shop_with_pairs())
+  expect lucky.old_bill == lucky.new_bill
+
+  unlucky = replayed("add 2 MUG, add 2 TEA", shop_with_pairs())
+  expect unlucky.verdict == :history and unlucky.witness?.bill == lucky.old_bill
+}
+
+test "a large basket's mismatch isn't ordinary if another order of its coupons avoids it" {
+  var shop = tea_shop()
+  shop.coupons.push(Coupon { code: "HALF", priority: 3, off: :percent(50) })
+  shop.coupons.push(Coupon { code: "ONE", off: :amount(1) })
+  goods = "add 4 MUG, add 1 POT, add 10 SPOON"
+  lucky = replayed("{goods}, coupon HALF, coupon TENOFF, coupon FIVER, coupon ONE", shop)
+  expect lucky.old_bill == lucky.new_bill
+
+  unlucky = replayed("{goods}, coupon ONE, coupon FIVER, coupon TENOFF, coupon HALF", shop)
+  expect unlucky.verdict == :history and unlucky.witness?.bill == lucky.old_bill
 }
 
 expect replayed("add 1 TEA, remove 2 TEA") fails RefusedStep {
