@@ -243,6 +243,69 @@ test "sampled orders give a true verdict and witness too" (
   check_witness(shop, store, finding)
 }
 
+// Reprices a shop so that every bundle saves something, and a percentage seldom leaves a fraction.
+// It leaves out each bundle that holds another's goods, since the old cart may never get to that.
+fn with_rival_bundles(take shop: Shop) -> Shop {
+  usual: Money = 1_000_000_000_000
+  shop.products = shop.products.map(product => Product { sku: product.sku, price: usual })
+  for at, edit bundle in shop.bundles {
+    bundle.price = usual * bundle.goods.values().sum() - Money.units(10.pow(at + 8))
+  }
+
+  for edit coupon in shop.coupons {
+    if coupon.off is :amount(amount) { coupon.off = :amount(amount * 1_000_000) }
+  }
+
+  shop.bundles = shop.bundles.filter(
+    outer => not shop.bundles.any(
+      inner => inner.name != outer.name
+        and inner.goods.all((sku, wanted) => (outer.goods.get(sku) else 0) >= wanted)
+    )
+  )
+  shop
+}
+
+type Units = Int where 1 <= it <= 6
+
+// Adds that many of each of the shop's products, and then enters the chosen coupons.
+fn changes_for(shop: Shop, units: [Units], is_entered: [Bool]) -> List<Change> {
+  var changes = List.filled_by(units.size, at => Change.add(shop.products[at].sku, units[at]))
+  for at, is_chosen in is_entered {
+    if is_chosen { changes.push(:coupon(shop.coupons[at].code)) }
+  }
+
+  changes
+}
+
+// Whether the basket meets one of the two faults that the old cart marks as ORDINARY.
+fn meets_an_ordinary_fault(shop: Shop, finding: Finding) -> Bool {
+  subtotal = finding.receipt.subtotal()
+  var to_pay = (subtotal - finding.receipt.bundles.sum(use => use.saving)).units
+  for use in finding.receipt.coupons {
+    if use.coupon.off is :percent(percent) and to_pay * percent % 100 >= 50 { return true }
+    to_pay -= use.saving.units
+  }
+
+  shop.coupons.any(
+    coupon => finding.basket.coupons.has(coupon.code) and coupon.min_spend == subtotal
+  )
+}
+
+test "a mismatch is only called ordinary if an ordinary fault is behind it" (
+  sketch: WideSketch,
+  units: [Units; 6],
+  is_entered: [Bool; 6],
+) {
+  shop = with_rival_bundles(sketch.shop())
+  store = Store.open(shop)
+
+  // The first basket fits in one aisle, and has few enough orders to try them all.
+  for changes in [changes_for(shop, units[..3], []), changes_for(shop, units, is_entered)] {
+    finding = replay(shop, store, session_of(shop, store, changes))
+    expect not finding.verdict.is_ordinary_mismatch or meets_an_ordinary_fault(shop, finding)
+  }
+}
+
 test "no price or quantity is large enough to crash a replay" (
   sketch: ShopSketch,
   amounts: [Amount; 5],
