@@ -29,6 +29,8 @@
 - Entering a coupon twice changes nothing. One that's below its minimum stays entered, and waits.
 - A step that can't be taken, such as removing more than the cart has, stops the run with its line
   number, and nothing is reported. So does a quantity, or a subtotal in cents, above 2^63 - 1.
+- A refill adds a bundle's first 99 sets one by one, and the rest at once. It's left out if it repeats
+  another, or if part of a line misses its bulk price and takes the subtotal above that limit.
 - A verdict is about checkout. A mismatch that heals before then only shows with `--details`.
 - A shopper who got the new deal by luck of order is still reported as depending on history.
 - The old cart's faults are on purpose. legacy/old_shop/cart.py marks each as HISTORY or ORDINARY.

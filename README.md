@@ -19,7 +19,7 @@ That prints [examples/report.txt](examples/report.txt), which has entries like t
       new            36.00  tea-party -6.00
       old, refilled  36.00  tea-party -6.00
       The carts disagree from line 10 on: add 1 POT
-      Refilling changes the old deal in 4 of 6 possible orders, as in: add 1 MUG, add 1 POT, add 2 TEA
+      Refilling changes the old deal in 4 of 6 orders tried, as in: add 1 MUG, add 1 POT, add 2 TEA
 
 `--details` also shows both carts after every step, and the new receipt with each line's discount.
 `-` reads the sessions from standard input:
@@ -30,7 +30,7 @@ It exits with 0 if every verdict is `agree`, 1 if any isn't, and 2 for bad input
 
 ## The verdicts
 A *deal* is a total and its gifts. At checkout, each session's basket and coupons are put into an
-empty old cart again, a whole line at a time, in other orders.
+empty old cart again, in other orders. Each of those is a *refill*.
 
 | Verdict | Does a refill change the old deal? | Does the session or a refill get the new deal? |
 |-|-|-|
@@ -39,10 +39,14 @@ empty old cart again, a whole line at a time, in other orders.
 | history | yes | yes |
 | both | yes | no |
 
-With up to six lines and coupons, every order is tried. With more, it's a sample that has any three
-of them in every order, and the report says "sampled". So `history` and `both` come with a refill
-that you can replay, while `agree` and `ordinary` only speak for the orders that were tried. The
-report ends with the sessions that had one basket and got different deals.
+These refills are tried:
+- **A whole line at a time.** With up to six lines and coupons, that's in every order. With more,
+  it's a sample that has any three of them in every order, and the report says "sampled".
+- **As on the new receipt:** its bundles a set at a time, then the other goods, then its coupons.
+
+`history` and `both` come with a refill that you can replay, while `agree` and `ordinary` only speak
+for the orders that were tried. The report ends with the sessions that had one basket and got
+different deals.
 
 Nearly all the time goes on refills: about 40 ms for a session of six lines and coupons, under 10 ms
 for five or for fifteen, and 7 s for 500.

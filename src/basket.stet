@@ -32,6 +32,9 @@ pub proof fn order_is_forgotten(one: Basket, other: Basket) {
   permutation_sorted(one.coupons, other.coupons, (a, b) => a < b)
 }
 
+// How many lines and coupons it has.
+pub fn Basket.entries(self) -> Int { @lines.size + @coupons.size }
+
 // The old item handling refuses any change that would make this overflow.
 pub fn Basket.subtotal(self) -> Money { @lines.sum(line => line.cost()) }
 

@@ -1,4 +1,4 @@
-// The orders in which a basket is filled again, to see whether the old cart cares.
+// The orders in which a basket's whole lines and its coupons are entered again.
 
 // There are 720 orders of six entries, and seven times as many of seven.
 const most_entries_for_every_order = 6

@@ -1,8 +1,8 @@
 // Replays a session through both carts, and tries its basket again in other orders.
 import ./basket { Basket }
 import ./cart { Cart }
+import ./fills { fills, fills_to_try }
 import ./legacy { Bill, Change, OldCart, Refusal, Store }
-import ./orders { is_order, orders_to_try }
 import ./pricing { Receipt, price }
 import ./sessions { Session, Step }
 import ./shop { Name, Shop }
@@ -29,13 +29,6 @@ pub data Finding {
 }
 
 pub data RefusedStep { step: Step, refusal: Refusal }
-
-// The changes add each of the basket's lines whole, enter each of its coupons, and do nothing else.
-spec fn fills(changes: [Change], basket: Basket) -> Bool {
-  changes.size == basket.lines.size + basket.coupons.size
-    and (every line in basket.lines { changes.has(:add(line.sku, line.quantity)) })
-    and every code in basket.coupons { changes.has(:coupon(code)) }
-}
 
 pub fn replay(shop: Shop, store: Store, session: Session) -> Finding {
   // Both carts take the session's steps, all of them and in order.
@@ -102,14 +95,8 @@ pub fn replay(shop: Shop, store: Store, session: Session) -> Finding {
 
   old_bill = old_cart.bill()
   new_bill = new_cart.bill()
-  entries = entries_of(new_cart.basket)
-  orders = orders_to_try(entries.size)
-  prove every order in orders { fills(order.map(at => entries[at]), new_cart.basket) } by {
-    any_order_fills(entries, order, new_cart.basket)
-  }
-
-  refills = refill_each(store, entries, orders)
-  judgment = judge(old_bill, new_bill, refills)
+  refills = refill_each(store, new_cart.basket, fills_to_try(new_cart.basket, new_cart.receipt))
+  judgment = judge(old_bill, new_bill, refills.map(each => each.bill))
   Finding {
     name: session.name,
     basket: new_cart.basket,
@@ -118,57 +105,51 @@ pub fn replay(shop: Shop, store: Store, session: Session) -> Finding {
     new_bill,
     trail,
     verdict: judgment.verdict,
-    witness: judgment.witness.map(at => Refill {
-      changes: orders[at].map(entry => entries[entry]),
-      bill: refills[at],
-    }),
-    orders_tried: orders.size,
-    orders_that_differ: refills.count(bill => not is_same_deal(bill, old_bill)),
+    witness: judgment.witness.map(at => refills[at]),
+    orders_tried: refills.size,
+    orders_that_differ: refills.count(each => not is_same_deal(each.bill, old_bill)),
   }
 }
 
-// The changes that fill an empty cart with this basket, a whole line at a time.
-fn entries_of(basket: Basket) -> List<Change> {
-  claim fills(result, basket)
+// Returns the old cart's bill for each fill that it accepts.
+fn refill_each(store: Store, basket: Basket, fills_tried: [List<Change>]) -> List<Refill> {
+  claim every changes in fills_tried {
+    if changes.size <= basket.entries() { result.any(each => each.changes == changes) }
+  }
 
-  basket.lines.map(line => Change.add(line.sku, line.quantity))
-    + basket.coupons.map(code => Change.coupon(code))
-}
-
-proof fn any_order_fills(entries: [Change], order: [Int], basket: Basket) {
-  require fills(entries, basket), is_order(order, entries.size)
-  claim fills(order.map(at => entries[at]), basket)
-}
-
-// Returns the old cart's bill for each order.
-fn refill_each(store: Store, entries: [Change], orders: [List<Int>]) -> List<Bill> {
-  proved require every order in orders { is_order(order, entries.size) }
-  claim result.size == orders.size
-  claim every at, order in orders {
-    any refill(_, changes) returned bill {
-      changes == order.map(entry => entries[entry]) and bill == result[at]
-    }
+  claim every each in result {
+    any refill(_, changes) returned bill { changes == each.changes and bill == each.bill }
   }
 
   claim every refill(_, changes) returned bill {
-    result.has(bill) and any order in orders { changes == order.map(entry => entries[entry]) }
+    fills_tried.has(changes) and result.any(each => each.bill == bill)
   }
 
-  orders.map(order => refill(store, order.map(entry => entries[entry])))
+  var refills = List<Refill>()
+  for changes in fills_tried {
+    bill = refill(store, changes) catch refusal {
+      // Part of a line can miss its bulk price, and so cost more than a cart can count.
+      if refusal is :too_large and changes.size > basket.entries() { continue }
+      panic("a cart accepts any of the lines and coupons that it held")
+    }
+
+    refills.push(Refill { changes, bill })
+  }
+
+  refills
 }
 
 fn refill(store: Store, changes: [Change]) -> Bill {
   // One empty old cart takes just these changes, in this order, and is then asked for its bill.
   claim Store.empty_cart.calls.size == 1
-  claim OldCart.apply.calls.map(call => call.args.change) == changes
   claim before OldCart.bill { OldCart.apply.calls.size == changes.size }
-  claim last OldCart.bill returned result
-
-  var cart = store.empty_cart()
-  for change in changes {
-    cart.apply(change) catch _ { panic("a cart accepts any part of a basket that it held") }
+  claim if succeeds {
+    OldCart.apply.calls.map(call => call.args.change) == changes
+      and last OldCart.bill returned result
   }
 
+  var cart = store.empty_cart()
+  for change in changes { cart.apply(change) }
   cart.bill()
 }
 

@@ -1,4 +1,5 @@
 import ./helpers { Move, ShopSketch, WideMove, WideSketch, tea_shop }
+import ./orders { orders_to_try }
 import ./sessions { line_for, read_sessions }
 import ./shop { Amount, Bundle, Coupon, Gift, Money, Product, Quantity }
 
@@ -55,15 +56,15 @@ test "the order of arrival is history, for the lucky shopper too" {
 }
 
 test "what a removal or a bulk price leaves behind is history" {
-  finding = replayed(
-    each(
-      "add 2 MUG, add 2 TEA, remove 1 TEA",
-      "add 4 MUG, coupon FIVER, remove 2 MUG",
-      "add 2 HONEY, remove 1 HONEY",
-      "add 1 MUG, add 1 TEA, add 4 TEA",
-    )
+  (lines, counts) = each(
+    ("add 2 MUG, add 2 TEA, remove 1 TEA", (3, 3)),
+    ("add 4 MUG, coupon FIVER, remove 2 MUG", (2, 2)),
+    ("add 2 HONEY, remove 1 HONEY", (1, 1)),
+    ("add 1 MUG, add 1 TEA, add 4 TEA", (2, 3)),  // The third refill is this very session.
   )
-  expect finding.verdict == :history and finding.orders_that_differ == finding.orders_tried
+  finding = replayed(lines)
+  expect finding.verdict == :history
+    and (finding.orders_that_differ, finding.orders_tried) == counts
   expect finding.witness?.bill == finding.new_bill
 }
 
@@ -79,7 +80,7 @@ test "history is found in a basket that has too many orders to try" {
   finding = replayed(
     "add 1 POT, add 2 TEA, add 1 MUG, add 1 HONEY, add 1 SPOON, coupon TENOFF, coupon FIVER"
   )
-  expect finding.verdict.depends_on_history and finding.orders_tried == 14
+  expect finding.verdict.depends_on_history and finding.orders_tried == 15
 }
 
 // Two mugs or two teas are a bundle too, though a mug and a tea come first.
@@ -176,9 +177,13 @@ fn check_verdict(store: Store, session: Session, finding: Finding) {
 
   entries = finding.basket.lines.map(line => Change.add(line.sku, line.quantity))
     + finding.basket.coupons.map(code => Change.coupon(code))
+  by_whole_lines = orders_to_try(entries.size).map(order => order.map(at => entries[at]))
+  tried = fills_to_try(finding.basket, finding.receipt)
+  expect tried[..by_whole_lines.size] == by_whole_lines and Set.of(tried).size == tried.size
+
   var deals = List<(Amount, List<Name>)>()
-  for order in orders_to_try(entries.size) {
-    cart = old_cart_after(store, order.map(at => entries[at]))
+  for changes in tried {
+    cart = old_cart_after(store, changes)
     expect cart.basket() == finding.basket
     deals.push(deal(cart.bill()))
   }
@@ -238,7 +243,7 @@ test "sampled orders give a true verdict and witness too" (
   session = widened(shop, store, session_of(shop, store, moves.map(move => move.change())))
   finding = replay(shop, store, session)
   entries = finding.basket.lines.size + finding.basket.coupons.size
-  expect entries > 6 and finding.orders_tried == 2 * entries
+  expect entries > 6 and orders_to_try(entries).size == 2 * entries
   check_verdict(store, session, finding)
   check_witness(shop, store, finding)
 }
@@ -325,6 +330,13 @@ test "no price or quantity is large enough to crash a replay" (
   store = Store.open(shop)
   finding = replay(shop, store, session_of(shop, store, changes))
   expect finding.new_bill.total == finding.receipt.rows.sum(row => row.line.cost() - row.discount)
+}
+
+test "a refill is left out if part of a line costs more than a cart can count" {
+  var shop = shop_with_pairs()
+  shop.products[0].price = Money.units(Int.max_value() - 900)
+  finding = replayed("add 5 TEA, add 2 MUG", shop)
+  expect finding.verdict == :history and finding.orders_tried == 2
 }
 
 test "the largest subtotal is priced to the cent" {

@@ -48,9 +48,13 @@ fn entry(finding: Finding) -> Text {
 }
 
 fn evidence(finding: Finding) -> Text {
-  entries = finding.basket.lines.size + finding.basket.coupons.size
-  orders = if tries_every_order(entries) { "possible" } else { "sampled" }
-  count = "{finding.orders_that_differ} of {finding.orders_tried} {orders} orders"
+  orders = if tries_every_order(finding.basket.entries()) {
+    "orders tried"
+  } else {
+    "sampled orders"
+  }
+
+  count = "{finding.orders_that_differ} of {finding.orders_tried} {orders}"
   witness = finding.witness else return "Refilling changes the old deal in {count}."
   steps = witness.changes.map(change => line_for(change)).join(", ")
   "Refilling changes the old deal in {count}, as in: {steps}"
