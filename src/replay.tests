@@ -111,6 +111,16 @@ test "a large basket's mismatch isn't ordinary if another order of its coupons a
   expect unlucky.verdict == :history and unlucky.witness?.bill == lucky.old_bill
 }
 
+test "a shopper was lucky if a lower bundle could have taken the units first" {
+  var shop = shop_with_pairs()
+  shop.bundles[1].priority = -1
+  unlucky = replayed("add 1 MUG, add 1 TEA, add 1 MUG, add 1 TEA", shop)
+  expect unlucky.old_bill.total != unlucky.new_bill.total
+
+  lucky = replayed("add 2 MUG, add 2 TEA", shop)
+  expect lucky.verdict == :history and lucky.witness?.bill == unlucky.old_bill
+}
+
 expect replayed("add 1 TEA, remove 2 TEA") fails RefusedStep {
   refusal: :not_in_cart,
   step: Step { line_number: 3, .. },
