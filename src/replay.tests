@@ -1,7 +1,8 @@
+import random
 import ./helpers { Move, ShopSketch, WideMove, WideSketch, tea_shop }
 import ./orders { orders_to_try }
 import ./sessions { line_for, read_sessions }
-import ./shop { Amount, Bundle, Coupon, Gift, Money, Product, Quantity }
+import ./shop { Amount, BulkPrice, Bundle, Coupon, Gift, Money, Product, Quantity }
 
 // Replays a session in the tea shop. Its lines are separated by commas, and numbered from 2.
 fn replayed(lines: Str, shop: Shop = tea_shop()) -> Finding {
@@ -319,6 +320,32 @@ test "a mismatch is only called ordinary if an ordinary fault is behind it" (
     finding = replay(shop, store, session_of(shop, store, changes))
     expect not finding.verdict.is_ordinary_mismatch or meets_an_ordinary_fault(shop, finding)
   }
+}
+
+test "shoppers who add the same goods and get different deals are all told that it's history" (
+  sketch: ShopSketch,
+  bulk_from: [Units; 3],
+  units: [Units; 3],
+  seed: u64,
+) {
+  // Each bundle and the bulk prices change other digits of a total, so no two mixes cost the same.
+  var shop = with_rival_bundles(sketch.shop())
+  for at, edit product in shop.products {
+    product.bulk.push(BulkPrice { at_least: bulk_from[at], price: product.price - 0.01 })
+  }
+
+  store = Store.open(shop)
+  by_line = replay(shop, store, session_of(shop, store, changes_for(shop, units, [])))
+  var by_unit =
+    by_line.basket.lines.flat_map(line => List.filled(line.quantity, Change.add(line.sku, 1)))
+  var findings: List<Finding> = [by_line], rng = random.new(seed)
+  for _ in 0..5 {
+    rng.shuffle(edit by_unit)
+    findings.push(replay(shop, store, session_of(shop, store, by_unit)))
+  }
+
+  expect findings.all(finding => finding.verdict.depends_on_history)
+    or findings.all(finding => finding.old_bill.total == findings[0].old_bill.total)
 }
 
 test "no price or quantity is large enough to crash a replay" (
