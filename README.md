@@ -19,7 +19,7 @@ That prints [examples/report.txt](examples/report.txt), which has entries like t
       new            36.00  tea-party -6.00
       old, refilled  36.00  tea-party -6.00
       The carts disagree from line 10 on: add 1 POT
-      Refilling changes the old deal in 4 of 6 orders tried, as in: add 1 MUG, add 1 POT, add 2 TEA
+      Refilling changes the old deal in 4 of 7 orders tried, as in: add 1 MUG, add 1 POT, add 2 TEA
 
 `--details` also shows both carts after every step, and the new receipt with each line's discount.
 `-` reads the sessions from standard input:
@@ -43,6 +43,7 @@ These refills are tried:
 - **A whole line at a time.** With up to six lines and coupons, that's in every order. With more,
   it's a sample that has any three of them in every order, and the report says "sampled".
 - **As on the new receipt:** its bundles a set at a time, then the other goods, then its coupons.
+- **Each bundle first:** as many sets of it as the basket holds, one at a time, and then the rest.
 
 `history` and `both` come with a refill that you can replay, while `agree` and `ordinary` only speak
 for the orders that were tried. The report ends with the sessions that had one basket and got

@@ -3,7 +3,7 @@ import ./basket { Basket, Line }
 import ./legacy { Change }
 import ./orders { is_order, orders_to_try }
 import ./pricing { Receipt }
-import ./shop { Bundle, Name, Quantity }
+import ./shop { Bundle, Name, Quantity, Shop }
 
 // A quantity can be in the billions, so a bundle's sets can't always be added one by one.
 const most_batches = 100
@@ -33,8 +33,8 @@ pub spec fn fills(changes: [Change], basket: Basket) -> Bool {
     }
 }
 
-// The shortest come first, since those make the clearest witnesses.
-pub fn fills_to_try(basket: Basket, receipt: Receipt) -> List<List<Change>> {
+// Those of whole lines come first, since those make the clearest witnesses.
+pub fn fills_to_try(shop: Shop, basket: Basket, receipt: Receipt) -> List<List<Change>> {
   claim every changes in result { fills(changes, basket) }
   claim any changes in result { changes.size == basket.entries() }
 
@@ -45,6 +45,14 @@ pub fn fills_to_try(basket: Basket, receipt: Receipt) -> List<List<Change>> {
   // Chance seldom finds the order that gets the new deal, so one fill follows the new receipt.
   coupons = coupons_in_turn(basket, receipt)
   tried.push_unique(bundles_first(basket.lines, receipt.bundles.map(use => use.bundle)) + coupons)
+
+  // A whole line can set off one bundle before its rival is complete, or start a bulk price.
+  for bundle in shop.bundles {
+    if basket.holds(bundle.goods) {
+      tried.push_unique(bundles_first(basket.lines, [bundle]) + coupons)
+    }
+  }
+
   tried
 }
 
@@ -62,8 +70,11 @@ fn bundles_first(lines: [Line], bundles: [Bundle]) -> List<Change> {
   for bundle in bundles {
     sets =
       bundle.goods.map((sku, wanted) => left[sku] / wanted).min() else panic("a bundle has goods")
+
+    // Several of one product may be a lower bundle by themselves, so they go last.
+    goods = bundle.goods.map((sku, wanted) => (wanted, sku)).sorted()
     for batch in batches(sets) {
-      for sku, wanted in bundle.goods {
+      for (wanted, sku) in goods {
         left[sku] -= batch * wanted
         changes.push(:add(sku, batch * wanted))
       }

@@ -7,14 +7,17 @@ fn further_fills(contents: [(Name, Quantity)], coupons: [Name] = []) -> List<Tex
   shop = tea_shop()
   lines = contents.map(((sku, quantity)) => Line { sku, quantity, unit_price: 20 })
   basket = Basket.of(lines, coupons) else panic("the products differ")
-  fills_to_try(basket, price(shop, basket))[orders_to_try(basket.entries()).size..]
+  fills_to_try(shop, basket, price(shop, basket))[orders_to_try(basket.entries()).size..]
     .map(changes => changes.map(change => line_for(change)).join(", "))
 }
 
-test "one fill takes the receipt's bundles a set at a time, then the rest, then its coupons" {
-  expect further_fills([("MUG", 3), ("POT", 1), ("TEA", 4)], ["FIVER", "TENOFF"]) == [
-    "add 1 POT, add 2 TEA, add 1 MUG, add 1 TEA, add 1 MUG, add 1 TEA, add 1 MUG, coupon TENOFF, coupon FIVER",
-  ]
+test "one fill takes the receipt's bundles a set at a time, and then each bundle gets to be first" {
+  expect further_fills([("MUG", 3), ("POT", 1), ("TEA", 4)], ["FIVER", "TENOFF"])
+    == [
+      "add 1 POT, add 2 TEA, add 1 MUG, add 1 TEA, add 1 MUG, add 1 TEA, add 1 MUG",
+      "add 1 POT, add 2 TEA, add 3 MUG, add 2 TEA",
+      "add 1 MUG, add 1 TEA, add 1 MUG, add 1 TEA, add 1 MUG, add 1 TEA, add 1 POT, add 1 TEA",
+    ].map(goods => "{goods}, coupon TENOFF, coupon FIVER")
 }
 
 test "a fill isn't tried twice" {

@@ -95,7 +95,8 @@ pub fn replay(shop: Shop, store: Store, session: Session) -> Finding {
 
   old_bill = old_cart.bill()
   new_bill = new_cart.bill()
-  refills = refill_each(store, new_cart.basket, fills_to_try(new_cart.basket, new_cart.receipt))
+  fills_tried = fills_to_try(shop, new_cart.basket, new_cart.receipt)
+  refills = refill_each(store, new_cart.basket, fills_tried)
   judgment = judge(old_bill, new_bill, refills.map(each => each.bill))
   Finding {
     name: session.name,

@@ -49,7 +49,7 @@ test "rounding and the minimum spend are ordinary mismatches" {
 test "the order of arrival is history, for the lucky shopper too" {
   unlucky = replayed("add 1 MUG, add 2 TEA, add 1 POT")
   expect unlucky.verdict == :history and unlucky.witness?.bill.total == 36
-  expect (unlucky.orders_that_differ, unlucky.orders_tried) == (4, 6)
+  expect (unlucky.orders_that_differ, unlucky.orders_tried) == (4, 7)
 
   lucky = replayed("add 1 POT, add 2 TEA, add 1 MUG")
   expect lucky.verdict == :history and lucky.witness?.bill.total == 40.50
@@ -81,7 +81,7 @@ test "history is found in a basket that has too many orders to try" {
   finding = replayed(
     "add 1 POT, add 2 TEA, add 1 MUG, add 1 HONEY, add 1 SPOON, coupon TENOFF, coupon FIVER"
   )
-  expect finding.verdict.depends_on_history and finding.orders_tried == 15
+  expect finding.verdict.depends_on_history and finding.orders_tried == 16
 }
 
 // Two mugs or two teas are a bundle too, though a mug and a tea come first.
@@ -98,6 +98,14 @@ test "a mismatch isn't ordinary if picking up a bundle at a time avoids it" {
 
   unlucky = replayed("add 2 MUG, add 2 TEA", shop_with_pairs())
   expect unlucky.verdict == :history and unlucky.witness?.bill == lucky.old_bill
+}
+
+test "a bundle isn't lost to a lower one inside it, however the shop lists its goods" {
+  var shop = shop_with_pairs()
+  goods: List<(Name, Quantity)> = [("MUG", 2), ("TEA", 1)]
+  shop.bundles[1].goods = Map.of_pairs(each(goods, goods.reversed()))
+  finding = replayed("add 4 MUG, add 2 TEA", shop)
+  expect finding.verdict == :history and finding.witness?.bill == finding.new_bill
 }
 
 test "a large basket's mismatch isn't ordinary if another order of its coupons avoids it" {
@@ -120,6 +128,12 @@ test "a shopper was lucky if a lower bundle could have taken the units first" {
 
   lucky = replayed("add 2 MUG, add 2 TEA", shop)
   expect lucky.verdict == :history and lucky.witness?.bill == unlucky.old_bill
+}
+
+test "a shopper was lucky if a bundle could have attached before a bulk price" {
+  finding = replayed("add 1 MUG, add 5 TEA")
+  expect finding.old_bill == finding.new_bill and finding.old_bill.total == 28
+  expect finding.verdict == :history and finding.witness?.bill.total == 27.50
 }
 
 expect replayed("add 1 TEA, remove 2 TEA") fails RefusedStep {
@@ -182,14 +196,14 @@ fn old_cart_after(store: Store, changes: [Change]) -> OldCart {
 fn deal(bill: Bill) -> (Amount, List<Name>) { (bill.total, bill.gifts.sorted()) }
 
 // Fills the old cart itself, and checks the finding against the table of verdicts in README.md.
-fn check_verdict(store: Store, session: Session, finding: Finding) {
+fn check_verdict(shop: Shop, store: Store, session: Session, finding: Finding) {
   old_bill = old_cart_after(store, session.steps.map(step => step.change)).bill()
   expect finding.old_bill == old_bill
 
   entries = finding.basket.lines.map(line => Change.add(line.sku, line.quantity))
     + finding.basket.coupons.map(code => Change.coupon(code))
   by_whole_lines = orders_to_try(entries.size).map(order => order.map(at => entries[at]))
-  tried = fills_to_try(finding.basket, finding.receipt)
+  tried = fills_to_try(shop, finding.basket, finding.receipt)
   expect tried[..by_whole_lines.size] == by_whole_lines and Set.of(tried).size == tried.size
 
   var deals = List<(Amount, List<Name>)>()
@@ -242,7 +256,7 @@ test "every refill holds the basket, and the verdict follows from their deals" (
   shop = sketch.shop()
   store = Store.open(shop)
   session = session_of(shop, store, moves.map(move => move.change()))
-  check_verdict(store, session, replay(shop, store, session))
+  check_verdict(shop, store, session, replay(shop, store, session))
 }
 
 test "sampled orders give a true verdict and witness too" (
@@ -255,7 +269,7 @@ test "sampled orders give a true verdict and witness too" (
   finding = replay(shop, store, session)
   entries = finding.basket.lines.size + finding.basket.coupons.size
   expect entries > 6 and orders_to_try(entries).size == 2 * entries
-  check_verdict(store, session, finding)
+  check_verdict(shop, store, session, finding)
   check_witness(shop, store, finding)
 }
 

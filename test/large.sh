@@ -27,4 +27,4 @@ code=0
 "$PROGRAM" shop sessions > report || code=$?
 test "$code" = 1
 test "$(tail -n 1 report)" = '5,001 sessions: agree 2500, ordinary 0, history 2501, both 0'
-grep -q 'of 601 sampled orders' report
+grep -q 'of 900 sampled orders' report
