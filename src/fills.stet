@@ -1,4 +1,6 @@
 // The ways in which a basket is put into an empty cart again, to see whether the old cart cares.
+part proofs/fills
+
 import ./basket { Basket, Line }
 import ./legacy { Change }
 import ./orders { is_order, orders_to_try }
@@ -38,54 +40,92 @@ pub fn fills_to_try(shop: Shop, basket: Basket, receipt: Receipt) -> List<List<C
   claim every changes in result { fills(changes, basket) }
   claim any changes in result { changes.size == basket.entries() }
 
-  entries = basket.lines.map(line => Change.add(line.sku, line.quantity))
-    + basket.coupons.map(code => Change.coupon(code))
-  var tried = orders_to_try(entries.size).map(order => order.map(at => entries[at]))
+  var tried = by_whole_lines(basket)
 
   // Chance seldom finds the order that gets the new deal, so one fill follows the new receipt.
-  coupons = coupons_in_turn(basket, receipt)
-  tried.push_unique(bundles_first(basket.lines, receipt.bundles.map(use => use.bundle)) + coupons)
+  used = receipt.coupons.map(use => use.coupon.code)
+  codes = basket.coupons.sorted_by(code => used.find(code) else used.size)
+  tried.push_unique(by_bundles(basket, receipt.bundles.map(use => use.bundle), codes))
 
   // A whole line can set off one bundle before its rival is complete, or start a bulk price.
   for bundle in shop.bundles {
-    if basket.holds(bundle.goods) {
-      tried.push_unique(bundles_first(basket.lines, [bundle]) + coupons)
-    }
+    invariant every changes in tried { fills(changes, basket) }
+    invariant tried.size > 0 and tried[0].size == basket.entries()
+
+    if basket.holds(bundle.goods) { tried.push_unique(by_bundles(basket, [bundle], codes)) }
   }
 
   tried
 }
 
-// Enters the coupons in the order that the receipt takes them, and then those that it doesn't take.
-fn coupons_in_turn(basket: Basket, receipt: Receipt) -> List<Change> {
-  used = receipt.coupons.map(use => use.coupon.code)
-  basket.coupons.sorted_by(code => used.find(code) else used.size).map(code => Change.coupon(code))
+fn by_whole_lines(basket: Basket) -> List<List<Change>> {
+  claim not result.is_empty()
+  claim every changes in result { fills(changes, basket) and changes.size == basket.entries() }
+
+  entries = basket.lines.map(line => Change.add(line.sku, line.quantity))
+    + basket.coupons.map(code => Change.coupon(code))
+  prove every line in basket.lines { units_added(entries, line.sku) == line.quantity } by {
+    whole_lines_add(basket.lines, line.sku)
+  }
+
+  prove fills(entries, basket)
+  orders = orders_to_try(entries.size)
+  prove every order in orders { fills(order.map(at => entries[at]), basket) } by {
+    any_order_fills(entries, order, basket)
+  }
+
+  orders.map(order => order.map(at => entries[at]))
 }
 
-// Adds each bundle's goods a set at a time, for as long as the lines last, and then what's left.
-// Every one of the goods has to have a line.
-fn bundles_first(lines: [Line], bundles: [Bundle]) -> List<Change> {
-  var left = Map<Name, Count>(), changes = List<Change>()
-  for line in lines { left[line.sku] = line.quantity }
+// Adds each bundle's goods a set at a time while they last, then the other goods, then the coupons.
+// Every one of a bundle's goods has to have a line.
+fn by_bundles(basket: Basket, bundles: [Bundle], codes: [Name]) -> List<Change> {
+  proved require is_permutation(codes, basket.coupons)
+  claim fills(result, basket)
+
+  var picker = Picker.new(basket.lines)
   for bundle in bundles {
-    sets =
-      bundle.goods.map((sku, wanted) => left[sku] / wanted).min() else panic("a bundle has goods")
+    sets = bundle.goods.map((sku, wanted) => picker.left[sku] / wanted).min()
+      else panic("a bundle has goods")
 
     // Several of one product may be a lower bundle by themselves, so they go last.
     goods = bundle.goods.map((sku, wanted) => (wanted, sku)).sorted()
     for batch in batches(sets) {
-      for (wanted, sku) in goods {
-        left[sku] -= batch * wanted
-        changes.push(:add(sku, batch * wanted))
-      }
+      for (wanted, sku) in goods { picker.pick(sku, batch * wanted) }
     }
   }
 
-  for sku, units in left {
-    if units > 0 { changes.push(:add(sku, units)) }
+  for at, line in basket.lines {
+    invariant every done in basket.lines[..at] { picker.left.get(done.sku) == 0 }
+
+    units = picker.left[line.sku]
+    if units > 0 { picker.pick(line.sku, units) }
   }
 
-  changes
+  picker.changes + codes.map(code => Change.coupon(code))
+}
+
+// Takes units from a basket's lines, and never more than they have.
+type Picker { lines: [Line], left: Map<Name, Count>, changes: List<Change> }
+  claim every line in @lines {
+    @left.get(line.sku) is some(units) and units_added(@changes, line.sku) + units == line.quantity
+  }
+
+  claim every change in @changes { change is :add(sku, _) and @left.has(sku) }
+  claim every sku, _ in @left {
+    any line in @lines { line.sku == sku }
+  }
+
+fn Picker.new(lines: [Line]) -> Picker {
+  proved require lines.all_distinct(line => line.sku)
+  claim result.lines == lines
+
+  Picker { lines, left: Map.of(lines, line => (line.sku, line.quantity)), changes: [] }
+}
+
+fn Picker.pick(edit self, sku: Name, units: Quantity) {
+  @left[sku] -= units
+  @changes.push(:add(sku, units))
 }
 
 // Each batch is one set, except that the last takes all that are left.

@@ -114,6 +114,7 @@ pub fn replay(shop: Shop, store: Store, session: Session) -> Finding {
 
 // Returns the old cart's bill for each fill that it accepts.
 fn refill_each(store: Store, basket: Basket, fills_tried: [List<Change>]) -> List<Refill> {
+  claim every changes in fills_tried { refill(_, changes) called }
   claim every changes in fills_tried {
     if changes.size <= basket.entries() { result.any(each => each.changes == changes) }
   }
