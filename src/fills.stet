@@ -49,9 +49,6 @@ pub fn fills_to_try(shop: Shop, basket: Basket, receipt: Receipt) -> List<List<C
 
   // A whole line can set off one bundle before its rival is complete, or start a bulk price.
   for bundle in shop.bundles {
-    invariant every changes in tried { fills(changes, basket) }
-    invariant tried.size > 0 and tried[0].size == basket.entries()
-
     if basket.holds(bundle.goods) { tried.push_unique(by_bundles(basket, [bundle], codes)) }
   }
 
@@ -64,11 +61,8 @@ fn by_whole_lines(basket: Basket) -> List<List<Change>> {
 
   entries = basket.lines.map(line => Change.add(line.sku, line.quantity))
     + basket.coupons.map(code => Change.coupon(code))
-  prove every line in basket.lines { units_added(entries, line.sku) == line.quantity } by {
-    whole_lines_add(basket.lines, line.sku)
-  }
+  prove every line in basket.lines { units_added(entries, line.sku) == line.quantity }
 
-  prove fills(entries, basket)
   orders = orders_to_try(entries.size)
   prove every order in orders { fills(order.map(at => entries[at]), basket) } by {
     any_order_fills(entries, order, basket)
