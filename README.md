@@ -45,9 +45,10 @@ These refills are tried:
 - **As on the new receipt:** its bundles a set at a time, then the other goods, then its coupons.
 - **Each bundle first:** as many sets of it as the basket holds, one at a time, and then the rest.
 
-`history` and `both` come with a refill that you can replay, while `agree` and `ordinary` only speak
-for the orders that were tried. The report ends with the sessions that had one basket and got
-different deals.
+`history` and `both` come with a refill that you can replay. But a refill never removes anything,
+and not every way of splitting the lines is tried. So `agree` and `ordinary` can miss history, and
+`both` can miss an order that gets the new deal. [NOTES.md](NOTES.md) has the known cases. The
+report ends with the sessions that had one basket and got different deals, whatever their verdicts.
 
 Nearly all the time goes on refills: about 40 ms for a session of six lines and coupons, under 10 ms
 for five or for fifteen, and 7 s for 500.
@@ -89,8 +90,8 @@ Most of those are claims on `price`, in src/pricing.stet, and src/rules.stet def
 
 Proved, for a replay:
 - Both carts are given the session's steps, all of them and in order.
-- There's at least one refill. Each gives an empty old cart every line and coupon of the session's
-  basket, and nothing else, whether the orders are sampled or not.
+- There's at least one refill. Each gives an empty old cart every unit and coupon of the basket
+  that's reported, and nothing else, however its lines are split or its orders are sampled.
 - History is blamed exactly when a refill's deal differs from the session's, and the refill that's
   kept to show it is one of those. A mismatch is ordinary exactly when neither the session nor a
   refill gets the new deal. The verdict is never `agree` if the two carts' deals differ.
@@ -102,10 +103,15 @@ Only tested:
   changes. Generated sessions check this in shops that have promotions.
 - Which line gets a spare cent. A plain model checks the bill and each line's discount after every
   change of generated sessions.
-- That the old bill which is judged is the one from checkout, and the counts of orders. Generated
-  sessions check these and the verdict, both with every order and with sampled ones.
-- That every order is tried for up to six entries, and that a sample has any three in every order.
-  The latter is tested for 7 to 12 entries.
+- That the basket and the old bill which are judged are those from checkout, and the counts of
+  orders. Generated sessions check these and the verdict, both with every order and with sampled
+  ones.
+- That whole lines are tried in every order for up to six entries, and that a sample has any three
+  in every order. The latter is tested for 7 to 12 entries.
+- That the refills are enough to find history, in generated shops where no bundle holds another's
+  goods. Without bulk prices, a mismatch is only called ordinary if one of the old cart's ordinary
+  faults is behind it. Without coupons, shoppers who add the same goods and pay different totals are
+  all told that it's history, as long as no two mixes of bundles save the same.
 - Where the carts parted, which sessions had one basket, reading, printing and the exit code.
 
 Checked as it runs: at each checkout, both carts hold the same lines, unit prices and coupons. On
