@@ -1,25 +1,9 @@
 # Notes
 
 ## Open questions
-- **Does priority run across kinds of promotion?** SPEC.md only says "by priority". Here all bundles
-  come before all coupons, and priority orders each kind. That way a coupon only takes from what is
-  still to pay, and can't make a bundle worth more than its goods.
-- **When does a discount depend on history?** Here, when the old cart can be shown to treat the same
-  basket and coupons differently once they're entered another way. A gift counts as a discount,
-  though it leaves the total alone.
-- **Should another shopper's session change my verdict?** Here it doesn't: only my session and its
-  refills count, and they never remove anything. In the example shop, 3 MUG with FIVER is
-  `ordinary`, even beside a shopper who added four, put one back and got the new deal. The two are
-  only listed together at the end. Counting such sessions would make a verdict depend on the rest of
-  the file.
-- **Is it worth trying every way to split the lines?** Here it isn't, since the ways grow
-  exponentially with the units. These cases are known to be missed:
-  - A coupon's minimum is passed only until a bulk price starts. With tea at 10.00, or 7.00 for
-    five, and a minimum of 38.00, the coupon and then five teas is `agree`. Four and then one keeps
-    it.
-  - A bundle holds a lower one's goods, or a bulk price changes what it saves. The orders that get
-    the new deal may then all go untried, so `history` is reported as `both`, or rarely as
-    `ordinary`.
+- **Should `--costs-csv` guard against formulas?** Here it doesn't, since the ticket's only change to
+  a field is quoting, and a refund needs the exact name. But a spreadsheet may run a name that
+  starts with `=`, `+`, `-` or `@`. That matters if shoppers choose their sessions' names.
 
 ## Rules that must always hold
 1. The same basket and coupons always cost the same, however I filled the cart.
@@ -29,8 +13,12 @@
 5. No discount raises a price, or takes off more than its line costs.
 6. Both carts see the same items at the same prices. Only the promotions differ.
 7. The old cart is only said to depend on history when two real replays of one basket disagree.
+8. For each session, and for the whole file, the amounts add up to the old total less the new total,
+   to the cent.
+9. Money is only put down to a cause that the session's verdict names.
 
 ## Other rules
+- All bundles come before all coupons, and priority orders each kind.
 - Priority is 0 unless it's given. Ties go by name or code, and not by place in the shop's file.
 - A saving is shared in proportion to what it applies to on each line. Spare cents go to the largest
   remainders, and then to the first SKU.
@@ -45,6 +33,27 @@
 - A refill adds a bundle's first 99 sets one by one, and the rest at once. It's left out if it
   repeats another, or if part of a line misses its bulk price and takes the subtotal above that
   limit.
+- Refills needn't try every way to split the lines. These cases are known to be missed:
+  - A coupon's minimum is passed only until a bulk price starts. With tea at 10.00, or 7.00 for
+    five, and a minimum of 38.00, the coupon and then five teas is `agree`. Four and then one keeps
+    it.
+  - A bundle holds a lower one's goods, or a bulk price changes what it saves. The orders that get
+    the new deal may then all go untried, so `history` is reported as `both`, or rarely as
+    `ordinary`.
+- A leftover gift is history, though it leaves the total alone.
+- Another shopper's session never changes my verdict. Only mine and its refills count.
 - A verdict is about checkout. A mismatch that heals before then only shows with `--details`.
 - A shopper who got the new deal by luck of order is still reported as depending on history.
+- For `both`, the session's own bill wins a tie for the middle bill. Among refills that tie, it's
+  the one that saves more on the first promotion where they differ.
+- Promotions go by kind, bundles first, and then by name. Names and SKUs sort by their bytes, so
+  `XMAS` is before `party`. A bundle and a coupon that share a name stay apart.
+- Amounts of zero are never listed or counted, and a section with no rows is left out.
+- `--costs` lists promotions by their two sums added, and gifts by units, largest first. Ties go in
+  promotion order, or by SKU. The worst session is the earliest of those that tie.
+- `--costs` prints nothing, not even `--details`, and exits with 2 if a figure that it would print is
+  beyond 2^63 - 1 cents, either way. `--costs-csv` adds nothing up, so it has no such limit.
+- `--costs-csv` always has its header, and its lines end in LF. Sessions are in file order, each with
+  its history amounts, then its ordinary ones, then its gifts. A field that has a double quote is
+  put in quotes, with its own doubled.
 - The old cart's faults are on purpose. legacy/old_shop/cart.py marks each as HISTORY or ORDINARY.
