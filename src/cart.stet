@@ -75,8 +75,18 @@ pub fn Cart.bill(self) -> Bill {
   claim result.discounts.sum(discount => discount.amount.units)
     == @receipt.rows.sum(row => row.discount.units)
 
-  bundles = @receipt.bundles.map(use => Discount { name: use.bundle.name, amount: use.saving })
-  coupons = @receipt.coupons.map(use => Discount { name: use.coupon.code, amount: use.saving })
+  bundles = @receipt.bundles.map(use => Discount {
+    kind: :bundle,
+    name: use.bundle.name,
+    amount: use.saving,
+  })
+
+  coupons = @receipt.coupons.map(use => Discount {
+    kind: :coupon,
+    name: use.coupon.code,
+    amount: use.saving,
+  })
+
   Bill { total: @receipt.total(), discounts: bundles + coupons, gifts: @receipt.gifts }
 }
 

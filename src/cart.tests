@@ -82,7 +82,12 @@ fn Model.checkout(self, shop: Shop) -> (Bill, Owed) {
     }
 
     if total < before {
-      discounts.push(Discount { name: bundle.name, amount: Money.units(before - total) })
+      discounts.push(Discount {
+        kind: :bundle,
+        name: bundle.name,
+        amount: Money.units(before - total),
+      })
+
       take_off(edit owed, before - total, @cents_by_sku(shop, used))
     }
   }
@@ -96,7 +101,7 @@ fn Model.checkout(self, shop: Shop) -> (Bill, Owed) {
 
     total -= off
     if off > 0 {
-      discounts.push(Discount { name: coupon.code, amount: Money.units(off) })
+      discounts.push(Discount { kind: :coupon, name: coupon.code, amount: Money.units(off) })
       take_off(edit owed, off, copy owed)
     }
   }

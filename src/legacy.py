@@ -2,7 +2,9 @@
 from decimal import Decimal
 
 from old_shop import cart, items
-from stet import Bill, Change, Discount, Line, Reduction, Refusal, RepeatedSku
+from stet import Bill, Change, Discount, Kind, Line, Reduction, Refusal, RepeatedSku
+
+KINDS = {cart.Bundle: Kind.bundle, cart.Coupon: Kind.coupon}
 
 
 def to_cents(amount):
@@ -107,7 +109,7 @@ class OldCart:
         total, discounts = self.cart.bill()
         return Bill(
             to_money(total),
-            [Discount(name, to_money(amount)) for name, amount in discounts],
+            [Discount(KINDS[kind], name, to_money(amount)) for kind, name, amount in discounts],
             sorted(gift.sku for gift in self.cart.gifts),
         )
 

@@ -11,8 +11,10 @@ pub type Refusal = unknown_product | not_in_cart | too_large | unknown_coupon | 
 // Something that a shopper does. The last two enter and withdraw a coupon's code.
 pub type Change = add(Name, Quantity) | remove(Name, Quantity) | coupon(Name) | drop(Name)
 
-// What one bundle or coupon took off.
-pub data Discount { name: Name, amount: Amount }
+pub type Kind = bundle | coupon
+
+// What one bundle or coupon took off. A bundle and a coupon may share a name.
+pub data Discount { kind: Kind, name: Name, amount: Amount }
 
 // What a cart would charge, and give away. The gifts are sorted.
 pub data Bill { total: Amount, discounts: List<Discount>, gifts: List<Name> }

@@ -89,21 +89,37 @@ fn old_bill(changes: [Change], shop: Shop = tea_shop()) -> Bill {
 }
 
 test "the first bundle to be complete keeps its units" {
-  expect old_bill([:add("POT", 1), :add("TEA", 2), :add("MUG", 1)])
-    == Bill { total: 36, discounts: [Discount { name: "tea-party", amount: 6 }], gifts: [] }
-  expect old_bill([:add("MUG", 1), :add("TEA", 2), :add("POT", 1)])
-    == Bill { total: 40.50, discounts: [Discount { name: "cuppa", amount: 1.50 }], gifts: [] }
+  expect old_bill([:add("POT", 1), :add("TEA", 2), :add("MUG", 1)]) == Bill {
+    total: 36,
+    discounts: [Discount { kind: :bundle, name: "tea-party", amount: 6 }],
+    gifts: [],
+  }
+
+  expect old_bill([:add("MUG", 1), :add("TEA", 2), :add("POT", 1)]) == Bill {
+    total: 40.50,
+    discounts: [Discount { kind: :bundle, name: "cuppa", amount: 1.50 }],
+    gifts: [],
+  }
 }
 
 test "bundles that are complete at once go by priority and name, if they save something" {
   changes: List<Change> = [:add("MUG", 1), :add("POT", 1), :add("TEA", 2)]
-  cuppa: List<Discount> = [Discount { name: "cuppa", amount: 1.50 }]
-  expect old_bill(changes).discounts == [Discount { name: "tea-party", amount: 6 }]
+  cuppa: List<Discount> = [Discount { kind: :bundle, name: "cuppa", amount: 1.50 }]
+  expect old_bill(changes).discounts == [Discount { kind: :bundle, name: "tea-party", amount: 6 }]
 
   var tied = tea_shop(), no_saving = tea_shop()
   tied.bundles[0].priority = tied.bundles[1].priority
   no_saving.bundles[0].price = 33
   expect old_bill(changes, each(tied, no_saving)).discounts == cuppa
+}
+
+test "a bill tells a bundle from a coupon of the same name" {
+  var shop = tea_shop()
+  shop.coupons[0].code = "cuppa"
+  expect old_bill([:add("MUG", 1), :add("TEA", 1), :coupon("cuppa")], shop).discounts == [
+    Discount { kind: :bundle, name: "cuppa", amount: 1.50 },
+    Discount { kind: :coupon, name: "cuppa", amount: 1.20 },
+  ]
 }
 
 test "a bundle only detaches with the last of a product" {

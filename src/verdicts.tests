@@ -19,5 +19,8 @@ test "a shopper who happened to get the new bill still depended on history" {
 
 test "a gift changes the deal, and the name of a discount doesn't" {
   expect not is_same_deal(bill(5), Bill { ..bill(5), gifts: ["SPOON"] })
-  expect is_same_deal(bill(5), Bill { ..bill(5), discounts: [Discount { name: "X", amount: 1 }] })
+  expect is_same_deal(bill(5), Bill {
+    ..bill(5),
+    discounts: [Discount { kind: :coupon, name: "X", amount: 1 }],
+  })
 }

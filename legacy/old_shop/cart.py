@@ -93,25 +93,25 @@ class Cart:
             raise NotEntered(code)
 
     def bill(self):
-        """Returns the total, and each discount as (name, amount)."""
+        """Returns the total, and each discount as (Bundle or Coupon, name, amount)."""
         total = self.items.subtotal
         discounts = []
 
-        def take_off(name, amount):
+        def take_off(kind, name, amount):
             nonlocal total
             if amount := min(amount, total):
                 total -= amount
-                discounts.append((name, amount))
+                discounts.append((kind, name, amount))
 
         savings = Counter()
         for bundle, _, saving in self.bundles:
             savings[bundle.name] += saving
         for name, saving in savings.items():
-            take_off(name, saving)
+            take_off(Bundle, name, saving)
         # HISTORY: coupons stack in the order that they attached.
         for coupon in self.coupons.values():
             # ORDINARY: a fraction of a cent is dropped, and not rounded.
-            take_off(coupon.code, coupon.amount + total * coupon.percent // 100)
+            take_off(Coupon, coupon.code, coupon.amount + total * coupon.percent // 100)
         return total, discounts
 
     def _attach_bundles(self, sku):
