@@ -1,6 +1,7 @@
 // Replays a session through both carts, and tries its basket again in other orders.
 import ./basket { Basket }
 import ./cart { Cart }
+import ./costs { Costs }
 import ./fills { fills, fills_to_try }
 import ./legacy { Bill, Change, OldCart, Refusal, Store }
 import ./pricing { Receipt, price }
@@ -23,6 +24,7 @@ pub data Finding {
   new_bill: Bill,
   trail: List<Comparison>,
   verdict: Verdict,
+  costs: Costs,
   witness: Refill?,  // the same basket, for which the old cart had another bill
   orders_tried: Size,
   orders_that_differ: Size,  // from old_bill
@@ -97,7 +99,8 @@ pub fn replay(shop: Shop, store: Store, session: Session) -> Finding {
   new_bill = new_cart.bill()
   fills_tried = fills_to_try(shop, new_cart.basket, new_cart.receipt)
   refills = refill_each(store, new_cart.basket, fills_tried)
-  judgment = judge(old_bill, new_bill, refills.map(each => each.bill))
+  refill_bills = refills.map(each => each.bill)
+  judgment = judge(old_bill, new_bill, refill_bills)
   Finding {
     name: session.name,
     basket: new_cart.basket,
@@ -106,6 +109,7 @@ pub fn replay(shop: Shop, store: Store, session: Session) -> Finding {
     new_bill,
     trail,
     verdict: judgment.verdict,
+    costs: Costs.of(judgment.verdict, old_bill, new_bill, refill_bills),
     witness: judgment.witness.map(at => refills[at]),
     orders_tried: refills.size,
     orders_that_differ: refills.count(each => not is_same_deal(each.bill, old_bill)),

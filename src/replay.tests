@@ -206,13 +206,14 @@ fn check_verdict(shop: Shop, store: Store, session: Session, finding: Finding) {
   tried = fills_to_try(shop, finding.basket, finding.receipt)
   expect tried[..by_whole_lines.size] == by_whole_lines and Set.of(tried).size == tried.size
 
-  var deals = List<(Amount, List<Name>)>()
+  var bills = List<Bill>()
   for changes in tried {
     cart = old_cart_after(store, changes)
     expect cart.basket() == finding.basket
-    deals.push(deal(cart.bill()))
+    bills.push(cart.bill())
   }
 
+  deals = bills.map(bill => deal(bill))
   differing = deals.count(each => each != deal(old_bill))
   expect (finding.orders_that_differ, finding.orders_tried) == (differing, deals.size)
   expect finding.verdict
@@ -222,6 +223,17 @@ fn check_verdict(shop: Shop, store: Store, session: Session, finding: Finding) {
       (true, true) => :history
       (true, false) => :both
     }
+
+  check_costs(finding, bills)
+}
+
+fn check_costs(finding: Finding, refills: [Bill]) {
+  costs = finding.costs
+  expect costs == Costs.of(finding.verdict, finding.old_bill, finding.new_bill, refills)
+  expect (costs.history + costs.ordinary).sum(cost => cost.amount)
+    == finding.old_bill.total - finding.new_bill.total
+  expect costs.history.is_empty() or finding.verdict.depends_on_history
+  expect costs.ordinary.is_empty() or finding.verdict.is_ordinary_mismatch
 }
 
 fn check_witness(shop: Shop, store: Store, finding: Finding) {

@@ -1,0 +1,78 @@
+// Works out what one session's mismatch cost, for each promotion and each cause.
+import ./legacy { Bill, Kind }
+import ./shop { Amount, Money, Name }
+import ./verdicts { Verdict }
+
+pub data Promotion { kind: Kind, name: Name }
+
+// Bundles come before coupons, and each kind goes by name.
+pub fn Promotion.rank(self) -> (Int, Str) { (Int(@kind), @name) }
+
+// It's positive if the old cart gave too little, and negative if it gave too much.
+pub data Cost { promotion: Promotion, amount: Money }
+
+// Both lists are in promotion order, and have no amounts of zero.
+pub type Costs {
+  pub readonly old_total: Amount,
+  pub readonly new_total: Amount,
+  pub readonly history: List<Cost> = [],
+  pub readonly ordinary: List<Cost> = [],
+}
+
+// `refills` are the old cart's bills for the same basket and coupons, entered in other ways.
+pub fn Costs.of(verdict: Verdict, old_bill: Bill, new_bill: Bill, refills: [Bill]) -> Costs {
+  no_amounts = Costs { old_total: old_bill.total, new_total: new_bill.total }
+  if old_bill.total == new_bill.total { return no_amounts }
+
+  // History is behind the gap from the old bill to this one, and ordinary faults behind the rest.
+  middle = match verdict {
+    :agree => panic("carts that agree have one total")
+    :ordinary => old_bill
+    :history => new_bill
+    :both => nearest(old_bill, new_bill, refills)
+  }
+
+  Costs { ..no_amounts, history: gaps(old_bill, middle), ordinary: gaps(middle, new_bill) }
+}
+
+// Each promotion's saving on `to`, less its saving on `from`.
+fn gaps(from: Bill, to: Bill) -> List<Cost> {
+  var amounts = Map<Promotion, Money>()
+  for each in to.discounts {
+    amounts.get_or_insert(Promotion { kind: each.kind, name: each.name }, 0) += each.amount
+  }
+
+  for each in from.discounts {
+    amounts.get_or_insert(Promotion { kind: each.kind, name: each.name }, 0) -= each.amount
+  }
+
+  amounts
+    .map((promotion, amount) => Cost { promotion, amount })
+    .filter(cost => cost.amount != 0)
+    .sorted_by(cost => cost.promotion.rank())
+}
+
+// The old bill that's nearest the new one. Ties don't depend on the order of the refills.
+fn nearest(own: Bill, new_bill: Bill, refills: [Bill]) -> Bill {
+  var best = own, least = distance(own, new_bill), is_own = true
+  for bill in refills {
+    away = distance(bill, new_bill)
+    if away < least or (away == least and not is_own and saves_more_first(bill, best)) {
+      best = bill
+      least = away
+      is_own = false
+    }
+  }
+
+  best
+}
+
+// In cents. It can be up to twice the subtotal, which is more than Money holds.
+fn distance(one: Bill, other: Bill) -> i128 {
+  gaps(one, other).sum(cost => i128(cost.amount.units).abs())
+}
+
+// Whether `one` saves more on the first promotion where the two differ.
+fn saves_more_first(one: Bill, other: Bill) -> Bool {
+  gaps(other, one).first() is some(cost) and cost.amount > 0
+}
