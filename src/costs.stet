@@ -1,6 +1,6 @@
 // Works out what one session's mismatch cost, for each promotion and each cause.
 import ./legacy { Bill, Kind }
-import ./shop { Amount, Money, Name }
+import ./shop { Amount, Money, Name, Quantity }
 import ./verdicts { Verdict }
 
 pub data Promotion { kind: Kind, name: Name }
@@ -11,17 +11,26 @@ pub fn Promotion.rank(self) -> (Int, Str) { (Int(@kind), @name) }
 // It's positive if the old cart gave too little, and negative if it gave too much.
 pub data Cost { promotion: Promotion, amount: Money }
 
-// Both lists are in promotion order, and have no amounts of zero.
+// Free units that the old cart gives, and the new one doesn't.
+pub data UnearnedGift { sku: Name, units: Quantity }
+
+// The amounts are in promotion order, and none is zero. The gifts are in order of SKU.
 pub type Costs {
   pub readonly old_total: Amount,
   pub readonly new_total: Amount,
   pub readonly history: List<Cost> = [],
   pub readonly ordinary: List<Cost> = [],
+  pub readonly gifts: List<UnearnedGift>,
 }
 
 // `refills` are the old cart's bills for the same basket and coupons, entered in other ways.
 pub fn Costs.of(verdict: Verdict, old_bill: Bill, new_bill: Bill, refills: [Bill]) -> Costs {
-  no_amounts = Costs { old_total: old_bill.total, new_total: new_bill.total }
+  no_amounts = Costs {
+    old_total: old_bill.total,
+    new_total: new_bill.total,
+    gifts: unearned(old_bill.gifts, new_bill.gifts),
+  }
+
   if old_bill.total == new_bill.total { return no_amounts }
 
   // History is behind the gap from the old bill to this one, and ordinary faults behind the rest.
@@ -33,6 +42,16 @@ pub fn Costs.of(verdict: Verdict, old_bill: Bill, new_bill: Bill, refills: [Bill
   }
 
   Costs { ..no_amounts, history: gaps(old_bill, middle), ordinary: gaps(middle, new_bill) }
+}
+
+// Each list has a SKU once for each of its free units.
+fn unearned(given: [Name], earned: [Name]) -> List<UnearnedGift> {
+  var extra = Map<Name, Int>()
+  for sku in given { extra.get_or_insert(sku, 0) += 1 }
+  for sku in earned { extra.get_or_insert(sku, 0) -= 1 }
+  extra
+    .filter_map((sku, units) => UnearnedGift { sku, units: try Quantity.of(units) })
+    .sorted_by(gift => gift.sku[..])
 }
 
 // Each promotion's saving on `to`, less its saving on `from`.

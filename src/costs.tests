@@ -61,6 +61,16 @@ test "a distance can be more than the largest subtotal" {
     == ("coupon a -92233720368547757.07", "coupon b 92233720368547758.07")
 }
 
+test "gifts are counted in units, whatever the totals" {
+  old_bill = Bill { ..bill([], each(99, 100)), gifts: ["CUP", "LID", "LID", "LID", "MAT", "PEN"] }
+  new_bill = Bill { ..bill([]), gifts: ["BAG", "LID", "MAT"] }
+  expect Costs.of(:history, old_bill, new_bill, []).gifts == [
+    UnearnedGift { sku: "CUP", units: 1 },
+    UnearnedGift { sku: "LID", units: 2 },
+    UnearnedGift { sku: "PEN", units: 1 },
+  ]
+}
+
 // Small savings, so that bills often tie. They're for these promotions, which are in order.
 type Saving = Int where 0 <= it <= 2
 type Savings = [Saving; 4]

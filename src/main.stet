@@ -1,4 +1,5 @@
 // cart [--details] SHOP SESSIONS
+// cart --costs-csv SHOP SESSIONS
 //
 // Replays shopping sessions through the old Python cart and the new one, and reports how they
 // differ.
@@ -7,7 +8,7 @@ import io
 import system
 import ./legacy { Refusal, Store }
 import ./replay { Finding, replay }
-import ./report { details, report }
+import ./report { costs_csv, details, report }
 import ./sessions { Session, line_for, read_sessions }
 import ./shop { Shop }
 
@@ -17,7 +18,8 @@ data Options {
   shop: cli.File,            // products and promotions, as JSON
   sessions: cli.FileOrDash,  // what each shopper did, or - for standard input
   details: Bool,             // also show every step, and the new cart's receipts
-}
+  costs_csv: Bool,           // in place of the report, list each session's costs as CSV
+} where not (costs_csv and details), "--costs-csv can't be combined with --details"
 
 Options is cli.Cli { shop as "SHOP", sessions as "SESSIONS" }
 
@@ -58,13 +60,18 @@ fn replay_all(options: Options) -> List<Finding> {
   })
 }
 
+fn output_for(options: Options, findings: [Finding]) -> Text {
+  if options.costs_csv { return costs_csv(findings) }
+  (if options.details { details(findings) } else { "" }) + report(findings)
+}
+
 fn main() -> u8 {
   options = cli.read<Options>("cart") catch e { return cli.report(e) }
   findings = replay_all(options) catch e {
     return io.report(2, "cart: {system.unquoted_line(e.message)}")
   }
 
-  output = (if options.details { details(findings) } else { "" }) + report(findings)
+  output = output_for(options, findings)
   io.write_stdout(output) catch e { return io.report(2, "cart: output was lost: {e}") }
   if findings.all(finding => finding.verdict == :agree) { 0 } else { 1 }
 }

@@ -152,3 +152,94 @@ test "--details marks a step at which only a gift differs" with scenarios {
       == ["     3  remove 1 HONEY   6.25 + free SPOON                6.25  differs"]
   })
 }
+
+const csv_header = "line,session,cause,kind,name,amount,units\n"
+
+test "--costs-csv lists the example's amounts and gifts" with scenarios {
+  rows = """
+    7,bob,history,bundle,cuppa,-1.50,
+    7,bob,history,bundle,tea-party,6.00,
+    13,cleo,history,gift,SPOON,,1
+    18,dev,ordinary,coupon,FIVER,5.00,
+    23,eve,history,coupon,FIVER,-5.00,
+    23,eve,ordinary,coupon,TENOFF,0.01,
+
+    """
+  with_tool(() => {
+    expect run_command("--costs-csv shop sessions")
+      == CommandResult { exit_code: 1, stdout: csv_header + rows }
+  })
+}
+
+test "--costs-csv has only its header if the carts agree" with scenarios {
+  with_tool(() => {
+    expect run_command("--costs-csv shop -", input: each("", "session ann\nadd 1 TEA"))
+      == CommandResult { stdout: csv_header }
+  })
+}
+
+test "--costs-csv has a session's history, then its ordinary amounts, then its gifts"
+    with scenarios {
+  input =
+    "session al\nadd 2 HONEY\nadd 1 POT\ncoupon TENOFF\ncoupon FIVER\nremove 1 POT\nremove 1 HONEY"
+  rows = """
+    1,al,history,coupon,FIVER,-5.00,
+    1,al,ordinary,coupon,TENOFF,0.01,
+    1,al,history,gift,SPOON,,1
+
+    """
+  with_tool(() => {
+    expect run_command("--costs-csv shop -", input: input)
+      == CommandResult { exit_code: 1, stdout: csv_header + rows }
+  })
+}
+
+test "the old bill with the nearest total isn't always the middle bill" with scenarios {
+  shop = `{ "products": [{ "sku": "CUP", "price": 9.00 }, { "sku": "JUG", "price": 9.00 },`
+    + `{ "sku": "MUG", "price": 9.00 }],`
+    + `"bundles": [`
+    + `{ "name": "pair", "priority": 2, "goods": { "CUP": 1, "JUG": 1 }, "price": 17.00 },`
+    + `{ "name": "twin", "priority": 1, "goods": { "CUP": 1, "MUG": 1 }, "price": 13.00 }],`
+    + `"coupons": [{ "code": "FIVER", "off": { "amount": 5.00 }, "min_spend": 27.00 }] }`
+  input = "session ann\nadd 1 CUP\nadd 1 JUG\nadd 1 MUG\ncoupon FIVER\n"
+    + "session bob\nadd 1 CUP\nadd 1 MUG\nadd 1 JUG\ncoupon FIVER\n"
+  rows = """
+    1,ann,ordinary,coupon,FIVER,5.00,
+    6,bob,history,bundle,pair,1.00,
+    6,bob,history,bundle,twin,-5.00,
+    6,bob,ordinary,coupon,FIVER,5.00,
+
+    """
+  with_tool(() => {
+    write_file("shop", shop)
+    expect run_command("--costs-csv shop -", input: input)
+      == CommandResult { exit_code: 1, stdout: csv_header + rows }
+  })
+}
+
+test "--costs-csv quotes a field that has a double quote" with scenarios {
+  shop = `{ "products": [{ "sku": "HONEY", "price": 6.25 }, { "sku": "JAM", "price": 3.00 },`
+    + `{ "sku": "SPOON", "price": 2.00 }, { "sku": "5\"LID", "price": 1.00 }],`
+    + `"gifts": [{ "sku": "SPOON", "purchase": { "HONEY": 2 } },`
+    + `{ "sku": "SPOON", "purchase": { "JAM": 2 } },`
+    + `{ "sku": "5\"LID", "purchase": { "JAM": 3 } }] }`
+  input = "session \"cleo\"\nadd 2 HONEY\nadd 3 JAM\nremove 1 HONEY\nremove 2 JAM\n"
+    + "session dev\nadd 2 HONEY\nadd 2 JAM\nremove 1 JAM\n"
+  rows: List<Text> = [
+    `1,"""cleo""",history,gift,"5""LID",,1`,
+    `1,"""cleo""",history,gift,SPOON,,2`,
+    `6,dev,history,gift,SPOON,,1`,
+  ]
+  with_tool(() => {
+    write_file("shop", shop)
+    expect run_command("--costs-csv shop -", input: input)
+      == CommandResult { exit_code: 1, stdout: csv_header + rows.join("\n") + "\n" }
+  })
+}
+
+test "--costs-csv can't be combined with other output" with scenarios {
+  with_tool(() => {
+    ran = run_command("--details --costs-csv shop sessions")
+    expect ran.exit_code == 2 and ran.stdout == "" and ran.stderr.contains("can't be combined")
+  })
+}

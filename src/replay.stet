@@ -17,6 +17,7 @@ pub data Refill { changes: List<Change>, bill: Bill }
 
 // How a session stood at checkout.
 pub data Finding {
+  line_number: Int,  // of its `session` line
   name: Name,
   basket: Basket,
   receipt: Receipt,
@@ -102,6 +103,7 @@ pub fn replay(shop: Shop, store: Store, session: Session) -> Finding {
   refill_bills = refills.map(each => each.bill)
   judgment = judge(old_bill, new_bill, refill_bills)
   Finding {
+    line_number: session.line_number,
     name: session.name,
     basket: new_cart.basket,
     receipt: new_cart.receipt,

@@ -163,7 +163,7 @@ test "twins are listed together if any one of them got another deal" {
 
 // Leaves out the moves that a cart would refuse.
 fn session_of(shop: Shop, store: Store, changes: [Change]) -> Session {
-  var cart = Cart.new(shop, store), session = Session { name: "s" }
+  var cart = Cart.new(shop, store), session = Session { line_number: 0, name: "s" }
   for line_number, change in changes {
     cart.apply(change) catch _ { continue }
     session.steps.push(Step { line_number, change })
@@ -233,6 +233,7 @@ fn check_costs(finding: Finding, refills: [Bill]) {
   expect (costs.history + costs.ordinary).sum(cost => cost.amount)
     == finding.old_bill.total - finding.new_bill.total
   expect costs.history.is_empty() or finding.verdict.depends_on_history
+  expect costs.gifts.is_empty() or finding.verdict.depends_on_history
   expect costs.ordinary.is_empty() or finding.verdict.is_ordinary_mismatch
 }
 

@@ -3,7 +3,7 @@ import ./legacy { Change }
 import ./shop { Name, Quantity, is_name }
 
 pub data Step { line_number: Int, change: Change }
-pub data Session { name: Name, steps: List<Step> = [] }
+pub data Session { line_number: Int, name: Name, steps: List<Step> = [] }
 
 pub data InvalidLine { line_number: Int, reason: Text }
 
@@ -15,7 +15,7 @@ pub fn read_sessions(text: Str) -> List<Session> {
     if words.is_empty() or words[0].starts_with("#") { continue }
 
     if words is ["session", name] and is_name(name) {
-      sessions.push(Session { name })
+      sessions.push(Session { line_number, name })
       continue
     }
 

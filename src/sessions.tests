@@ -2,13 +2,14 @@ test "sessions are read, past comments and blank lines" {
   text = "\u{feff}# Monday\r\nsession ann\r\n  add 2 TEA\n\n\tcoupon  FIVER\nsession bob"
   expect read_sessions(text) == [
     Session {
+      line_number: 2,
       name: "ann",
       steps: [
         Step { line_number: 3, change: :add("TEA", 2) },
         Step { line_number: 5, change: :coupon("FIVER") },
       ],
     },
-    Session { name: "bob" },
+    Session { line_number: 6, name: "bob" },
   ]
 }
 
