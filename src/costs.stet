@@ -5,6 +5,10 @@ import ./verdicts { Verdict }
 
 pub data Promotion { kind: Kind, name: Name }
 
+pub Promotion is Shown {
+  fn text(self) -> Text { "{@kind.name} {@name}" }
+}
+
 // Bundles come before coupons, and each kind goes by name.
 pub fn Promotion.rank(self) -> (Int, Str) { (Int(@kind), @name) }
 

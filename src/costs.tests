@@ -1,15 +1,8 @@
+import ./helpers { bill, bundle, coupon }
 import ./legacy { Discount }
 
-fn bundle(name: Name, amount: Amount) -> Discount { Discount { kind: :bundle, name, amount } }
-
-fn coupon(name: Name, amount: Amount) -> Discount { Discount { kind: :coupon, name, amount } }
-
-fn bill(discounts: List<Discount>, subtotal: Amount = 100) -> Bill {
-  Bill { total: subtotal - discounts.sum(discount => discount.amount), discounts, gifts: [] }
-}
-
 fn listed(costs: [Cost]) -> Text {
-  costs.map(cost => "{cost.promotion.kind.name} {cost.promotion.name} {cost.amount}").join(", ")
+  costs.map(cost => "{cost.promotion} {cost.amount}").join(", ")
 }
 
 // Returns the history amounts, and then the ordinary ones.

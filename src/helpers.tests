@@ -1,13 +1,21 @@
 // What the tests of several modules share.
-import ./legacy { Change }
+import ./legacy { Bill, Change, Discount }
 import ./shop {
-  BulkPrice, Bundle, Coupon, Gift, Goods, Money, Name, Percent, Product, Quantity, Shop,
+  Amount, BulkPrice, Bundle, Coupon, Gift, Goods, Money, Name, Percent, Product, Quantity, Shop,
 }
 
 pub const example_shop: [u8] = embed "../examples/shop.json"
 
 // The shop that README.md uses.
 pub fn tea_shop() -> Shop { Shop.read(example_shop) }
+
+pub fn bundle(name: Name, amount: Amount) -> Discount { Discount { kind: :bundle, name, amount } }
+
+pub fn coupon(name: Name, amount: Amount) -> Discount { Discount { kind: :coupon, name, amount } }
+
+pub fn bill(discounts: List<Discount>, subtotal: Amount = 100) -> Bill {
+  Bill { total: subtotal - discounts.sum(discount => discount.amount), discounts, gifts: [] }
+}
 
 // Generated shops and sessions use few names and small numbers, so that promotions often compete.
 pub type Sku = a | b | c
