@@ -1,4 +1,4 @@
-// cart [--details] SHOP SESSIONS
+// cart [--details] [--costs] SHOP SESSIONS
 // cart --costs-csv SHOP SESSIONS
 //
 // Replays shopping sessions through the old Python cart and the new one, and reports how they
@@ -8,9 +8,10 @@ import io
 import system
 import ./legacy { Refusal, Store }
 import ./replay { Finding, replay }
-import ./report { costs_csv, details, report }
+import ./report { costs_csv, costs_report, details, report }
 import ./sessions { Session, line_for, read_sessions }
 import ./shop { Shop }
+import ./tallies { largest_figure }
 
 // Replays shopping sessions through the old cart and the new one. Exits with 0 if they agree on
 // every session, 1 if they don't, and 2 if something went wrong.
@@ -18,8 +19,11 @@ data Options {
   shop: cli.File,            // products and promotions, as JSON
   sessions: cli.FileOrDash,  // what each shopper did, or - for standard input
   details: Bool,             // also show every step, and the new cart's receipts
+  costs: Bool,               // in place of the report, say what the mismatches cost
   costs_csv: Bool,           // in place of the report, list each session's costs as CSV
-} where not (costs_csv and details), "--costs-csv can't be combined with --details"
+}
+  where not (costs_csv and (costs or details)),
+    "--costs-csv can't be combined with --costs or --details"
 
 Options is cli.Cli { shop as "SHOP", sessions as "SESSIONS" }
 
@@ -62,7 +66,8 @@ fn replay_all(options: Options) -> List<Finding> {
 
 fn output_for(options: Options, findings: [Finding]) -> Text {
   if options.costs_csv { return costs_csv(findings) }
-  (if options.details { details(findings) } else { "" }) + report(findings)
+  (if options.details { details(findings) } else { "" })
+    + (if options.costs { costs_report(findings) } else { report(findings) })
 }
 
 fn main() -> u8 {
@@ -71,7 +76,13 @@ fn main() -> u8 {
     return io.report(2, "cart: {system.unquoted_line(e.message)}")
   }
 
-  output = output_for(options, findings)
+  output = output_for(options, findings) catch e {
+    return io.report(
+      2,
+      "cart: {system.unquoted_line(e.figure)} would pass the limit of {largest_figure}",
+    )
+  }
+
   io.write_stdout(output) catch e { return io.report(2, "cart: output was lost: {e}") }
   if findings.all(finding => finding.verdict == :agree) { 0 } else { 1 }
 }

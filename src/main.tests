@@ -3,6 +3,7 @@ import server/scenarios { CommandResult, run_command, write_file }
 import ./helpers { example_shop }
 
 const example_sessions: [u8] = embed "../examples/sessions.txt"
+const example_costs: [u8] = embed "../examples/costs.txt"
 const example_report: [u8] = embed "../examples/report.txt"
 
 fn with_tool(scene: fn()) {
@@ -239,7 +240,97 @@ test "--costs-csv quotes a field that has a double quote" with scenarios {
 
 test "--costs-csv can't be combined with other output" with scenarios {
   with_tool(() => {
-    ran = run_command("--details --costs-csv shop sessions")
+    ran = run_command(
+      "{each("--details", "--costs", "--details --costs")} --costs-csv shop sessions"
+    )
     expect ran.exit_code == 2 and ran.stdout == "" and ran.stderr.contains("can't be combined")
+  })
+}
+
+test "--costs adds up the example's amounts and gifts" with scenarios {
+  with_tool(() => {
+    expect run_command("--costs shop sessions")
+      == CommandResult { exit_code: 1, stdout: example_costs.utf8_lossy() }
+  })
+}
+
+test "--details comes before the costs" with scenarios {
+  with_tool(() => {
+    steps = run_command("--details shop sessions").stdout.trim_suffix(example_report.utf8_lossy())
+    expect steps.starts_with("== Step by step ==")
+    expect run_command("--costs --details shop sessions")
+      == CommandResult { exit_code: 1, stdout: steps + example_costs.utf8_lossy() }
+  })
+}
+
+test "--costs has only its totals if the carts agree, even by other coupons" with scenarios {
+  shop = `{ "products": [{ "sku": "JAM", "price": 6.00 }], "coupons": [`
+    + `{ "code": "HELLO", "priority": 2, "off": { "amount": 5.00 } },`
+    + `{ "code": "SORRY", "priority": 1, "off": { "amount": 5.00 } }] }`
+  input = "session ann\nadd 1 JAM\ncoupon SORRY\ncoupon HELLO\nsession bob\n"
+  expected = """
+    == Totals ==
+
+      new cart  0.00
+      history   0.00
+      ordinary  0.00
+      old cart  0.00
+      Overcharged 0.00 in 0 sessions, and undercharged 0.00 in 0 sessions.
+
+    2 sessions: agree 2, ordinary 0, history 0, both 0
+
+    """
+  with_tool(() => {
+    write_file("shop", shop)
+    expect run_command("--costs shop -", input: input) == CommandResult { stdout: expected }
+  })
+}
+
+test "--costs keeps apart promotions, and sessions, that share a name" with scenarios {
+  shop = `{ "products": [{ "sku": "MUG", "price": 9.00 }, { "sku": "TEA", "price": 4.50 },`
+    + `{ "sku": "POT", "price": 24.00 }], "bundles": [`
+    + `{ "name": "party", "priority": 2, "goods": { "POT": 1, "TEA": 2 }, "price": 27.00 },`
+    + `{ "name": "XMAS", "priority": 1, "goods": { "MUG": 1, "TEA": 1 }, "price": 12.00 }],`
+    + `"coupons": [{ "code": "XMAS", "off": { "amount": 3.00 }, "min_spend": 30.00 }] }`
+  input = "session kim\nadd 1 MUG\nadd 2 TEA\nadd 1 POT\n"
+    + "session lee\nadd 1 POT\nadd 2 TEA\nadd 1 MUG\ncoupon XMAS\nremove 1 POT\n"
+    + "session kim\nadd 1 POT\nadd 2 TEA\nremove 1 TEA\n"
+  expected = """
+    == Cost of history ==
+
+      promotion     sessions  too little  too much  worst
+      bundle party         2        6.00      6.00  kim (line 1)
+      bundle XMAS          2        1.50      1.50  kim (line 1)
+      coupon XMAS          1        0.00      3.00  lee (line 5)
+
+    == Totals ==
+
+      new cart  81.00
+      history   -3.00
+      ordinary   0.00
+      old cart  78.00
+      Overcharged 4.50 in 1 session, and undercharged 7.50 in 2 sessions.
+
+    3 sessions: agree 0, ordinary 0, history 3, both 0
+
+    """
+  with_tool(() => {
+    write_file("shop", shop)
+    expect run_command("--costs shop -", input: input)
+      == CommandResult { exit_code: 1, stdout: expected }
+  })
+}
+
+test "a figure past the limit stops --costs, and nothing else" with scenarios {
+  input = "session ann\nadd 9223372036854775807 PIN\nsession bob\nadd 1 PIN\n"
+  with_tool(() => {
+    write_file("shop", `{ "products": [{ "sku": "PIN", "price": 0.01 }] }`)
+    for options in ["--costs", "--details --costs"] {
+      expect run_command("{options} shop -", input: input)
+        == refused("the new cart's total would pass the limit of 92233720368547758.07")
+    }
+
+    expect run_command("--costs-csv shop -", input: input) == CommandResult { stdout: csv_header }
+    expect run_command("shop -", input: input).exit_code == 0
   })
 }
