@@ -1,5 +1,5 @@
 // Works out what one session's mismatch cost, for each promotion and each cause.
-import ./legacy { Bill, Kind }
+import ./legacy { Bill, Discount, Kind }
 import ./shop { Amount, Money, Name, Quantity }
 import ./verdicts { Verdict }
 
@@ -26,9 +26,32 @@ pub type Costs {
   pub readonly ordinary: List<Cost> = [],
   pub readonly gifts: List<UnearnedGift>,
 }
+  // Every cent between the two totals is accounted for, and no other.
+  claim @history.sum(cost => cost.amount.units) + @ordinary.sum(cost => cost.amount.units)
+    == @old_total.units - @new_total.units
+
+  // Nobody who paid the right total is listed for a refund.
+  claim if @old_total == @new_total { @history.is_empty() and @ordinary.is_empty() }
 
 // `refills` are the old cart's bills for the same basket and coupons, entered in other ways.
 pub fn Costs.of(verdict: Verdict, old_bill: Bill, new_bill: Bill, refills: [Bill]) -> Costs {
+  // The old bill comes from Python, so it's checked that it adds up.
+  require subtotal(old_bill) == subtotal(new_bill)
+  proved require if verdict is :agree { old_bill.total == new_bill.total }
+  claim result.old_total == old_bill.total and result.new_total == new_bill.total
+
+  // Money is only put down to a cause that the verdict names.
+  claim verdict.depends_on_history or result.history.is_empty()
+  claim verdict.is_ordinary_mismatch or result.ordinary.is_empty()
+
+  // No promotion is blamed for another's money.
+  claim if old_bill.total != new_bill.total {
+    every promotion: Promotion {
+      cents_listed(result.history, promotion) + cents_listed(result.ordinary, promotion)
+        == cents_saved(new_bill.discounts, promotion) - cents_saved(old_bill.discounts, promotion)
+    }
+  }
+
   no_amounts = Costs {
     old_total: old_bill.total,
     new_total: new_bill.total,
@@ -39,14 +62,27 @@ pub fn Costs.of(verdict: Verdict, old_bill: Bill, new_bill: Bill, refills: [Bill
 
   // History is behind the gap from the old bill to this one, and ordinary faults behind the rest.
   middle = match verdict {
-    :agree => panic("carts that agree have one total")
-    :ordinary => old_bill
+    :agree | :ordinary => old_bill
     :history => new_bill
     :both => nearest(old_bill, new_bill, refills)
   }
 
   Costs { ..no_amounts, history: gaps(old_bill, middle), ordinary: gaps(middle, new_bill) }
 }
+
+spec fn cents_saved(discounts: [Discount], promotion: Promotion) -> Int {
+  discounts.sum(each => if each.kind == promotion.kind and each.name == promotion.name {
+    each.amount.units
+  } else {
+    0
+  })
+}
+
+spec fn cents_listed(costs: [Cost], promotion: Promotion) -> Int {
+  costs.sum(cost => if cost.promotion == promotion { cost.amount.units } else { 0 })
+}
+
+fn subtotal(bill: Bill) -> Money { bill.total + bill.discounts.sum(each => each.amount) }
 
 // Each list has a SKU once for each of its free units.
 fn unearned(given: [Name], earned: [Name]) -> List<UnearnedGift> {
@@ -60,13 +96,54 @@ fn unearned(given: [Name], earned: [Name]) -> List<UnearnedGift> {
 
 // Each promotion's saving on `to`, less its saving on `from`.
 fn gaps(from: Bill, to: Bill) -> List<Cost> {
+  claim result.sum(cost => cost.amount.units)
+    == to.discounts.sum(each => each.amount.units) - from.discounts.sum(each => each.amount.units)
+  claim every cost in result {
+    cost.amount != 0
+      and cost.amount.units
+        == cents_saved(to.discounts, cost.promotion) - cents_saved(from.discounts, cost.promotion)
+  }
+
+  claim every promotion: Promotion {
+    cents_listed(result, promotion)
+      == cents_saved(to.discounts, promotion) - cents_saved(from.discounts, promotion)
+  }
+
   var amounts = Map<Promotion, Money>()
-  for each in to.discounts {
+  for at, each in to.discounts {
+    invariant amounts.values().sum(amount => amount.units)
+      == to.discounts[..at].sum(done => done.amount.units)
+    invariant every promotion: Promotion {
+      (amounts.get(promotion) else 0).units == cents_saved(to.discounts[..at], promotion)
+    }
+
     amounts.get_or_insert(Promotion { kind: each.kind, name: each.name }, 0) += each.amount
   }
 
-  for each in from.discounts {
+  for at, each in from.discounts {
+    invariant amounts.values().sum(amount => amount.units)
+      == to.discounts.sum(done => done.amount.units)
+        - from.discounts[..at].sum(done => done.amount.units)
+    invariant every promotion: Promotion {
+      (amounts.get(promotion) else 0).units
+        == cents_saved(to.discounts, promotion) - cents_saved(from.discounts[..at], promotion)
+    }
+
     amounts.get_or_insert(Promotion { kind: each.kind, name: each.name }, 0) -= each.amount
+  }
+
+  in_order(amounts)
+}
+
+// Leaves out the amounts of zero.
+fn in_order(amounts: Map<Promotion, Money>) -> List<Cost> {
+  claim result.sum(cost => cost.amount.units) == amounts.values().sum(amount => amount.units)
+  claim every cost in result {
+    cost.amount != 0 and amounts.get(cost.promotion) == cost.amount
+  }
+
+  claim every promotion: Promotion {
+    cents_listed(result, promotion) == (amounts.get(promotion) else 0).units
   }
 
   amounts

@@ -55,7 +55,11 @@ test "a distance can be more than the largest subtotal" {
 }
 
 test "gifts are counted in units, whatever the totals" {
-  old_bill = Bill { ..bill([], each(99, 100)), gifts: ["CUP", "LID", "LID", "LID", "MAT", "PEN"] }
+  old_bill = Bill {
+    ..bill([coupon("a", each(0, 1))]),
+    gifts: ["CUP", "LID", "LID", "LID", "MAT", "PEN"],
+  }
+
   new_bill = Bill { ..bill([]), gifts: ["BAG", "LID", "MAT"] }
   expect Costs.of(:history, old_bill, new_bill, []).gifts == [
     UnearnedGift { sku: "CUP", units: 1 },

@@ -84,6 +84,15 @@ pub fn replay(shop: Shop, store: Store, session: Session) -> Finding {
     }
   }
 
+  // The amounts add up to the old total less the new one, and only have causes that the verdict
+  // names.
+  claim if succeeds {
+    result.costs.old_total == result.old_bill.total
+      and result.costs.new_total == result.new_bill.total
+      and (result.verdict.depends_on_history or result.costs.history.is_empty())
+      and (result.verdict.is_ordinary_mismatch or result.costs.ordinary.is_empty())
+  }
+
   var new_cart = Cart.new(shop, store), old_cart = store.empty_cart(), trail = List<Comparison>()
   for done, step in session.steps {
     invariant Cart.apply.calls.size == done and OldCart.apply.calls.size == done

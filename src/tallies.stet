@@ -1,4 +1,6 @@
 // Adds up the costs of all of a file's sessions. A tally's `worst` is a position among those.
+part proofs/tallies
+
 import ./costs { Cost, Costs, Promotion }
 import ./shop { Money, Name }
 
@@ -9,6 +11,12 @@ pub const largest_figure: Money = Money.units(Int.max_value())
 
 // Sums are made in an i128, since a net amount may pass the limit on the way and still fit.
 fn figure(name: Str, cents: i128) -> Money {
+  claim if -0x7fff_ffff_ffff_ffff <= cents <= 0x7fff_ffff_ffff_ffff {
+    succeeds and result.units == cents
+  } else {
+    fails
+  }
+
   if cents.abs() > largest_figure.units { fail TooLarge { figure: name } }
   Money.units(Int(cents))
 }
@@ -77,7 +85,28 @@ pub data Totals {
 }
 
 pub fn Totals.of(sessions: [Costs]) -> Totals {
+  claim if succeeds {
+    result.new_cart.units == sessions.sum(costs => costs.new_total.units)
+      and result.old_cart.units == sessions.sum(costs => costs.old_total.units)
+      and result.history.units
+        == sessions.sum(costs => costs.history.sum(cost => cost.amount.units))
+      and result.ordinary.units
+        == sessions.sum(costs => costs.ordinary.sum(cost => cost.amount.units))
+  }
+
+  // The two causes account for the whole difference, and so do the charges.
+  claim if succeeds {
+    result.history.units + result.ordinary.units == result.old_cart.units - result.new_cart.units
+  }
+
+  claim if succeeds {
+    result.overcharged.amount.units - result.undercharged.amount.units
+      == result.old_cart.units - result.new_cart.units
+  }
+
+  proof sessions_add_up(sessions)
   excesses = sessions.map(costs => i128(costs.old_total.units) - costs.new_total.units)
+  proof signs_add_up(excesses)
   Totals {
     new_cart: figure("the new cart's total", sessions.sum(costs => i128(costs.new_total.units))),
     history: figure("the cost of history", sessions.sum(costs => net_cents(costs.history))),
