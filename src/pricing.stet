@@ -287,6 +287,8 @@ fn Receipt.apply_coupons(edit self, coupons: [Coupon]) {
     spec earlier = @coupons
     prove every use in earlier { not coupon_outranks(coupon, use.coupon) }
     @apply_coupon(coupon)
+
+    // A later coupon can't undo an earlier one's turn.
     prove every done in coupons[..at] { coupon_had_its_turn(done, @coupons, to_pay) } by {
       if @coupons.last() is some(use) { coupon_keeps_its_turn(done, earlier, use, to_pay) }
     }
