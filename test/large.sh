@@ -1,5 +1,6 @@
 #!/bin/sh
-# Runs the built program, $PROGRAM, on 5,000 small sessions and a basket of 300 lines.
+# Runs the built program, $PROGRAM, on 5,000 small sessions and a basket of 300 lines, for the
+# report and for the costs.
 set -eu
 
 # Each product is in a bundle with the next, and the later bundles have the higher priority.
@@ -28,3 +29,17 @@ code=0
 test "$code" = 1
 test "$(tail -n 1 report)" = '5,001 sessions: agree 2500, ordinary 0, history 2501, both 0'
 grep -q 'of 900 sampled orders' report
+
+# Half of the small sessions keep a bundle that saves 1.00, after putting back some of its goods.
+# The wholesale basket gets the bundles that the new cart gives it.
+code=0
+"$PROGRAM" --costs shop sessions > costs || code=$?
+test "$code" = 1
+grep -qx '  history  *-2500.00' costs
+grep -qx '  Overcharged 0.00 in 0 sessions, and undercharged 2500.00 in 2,500 sessions.' costs
+
+code=0
+"$PROGRAM" --costs-csv shop sessions > costs.csv || code=$?
+test "$code" = 1
+test "$(grep -c '^[0-9]*,s[0-9]*,history,bundle,b[0-9]*,-1.00,$' costs.csv)" = 2500
+test "$(wc -l < costs.csv)" -eq 2501
