@@ -1,8 +1,8 @@
 # Notes
 
 ## Open questions
-- **Should `--costs-csv` guard against formulas?** Here it doesn't, since the ticket's only change to
-  a field is quoting, and a refund needs the exact name. But a spreadsheet may run a name that
+- **Should `--costs-csv` guard against formulas?** Here it doesn't, since the ticket's only change
+  to a field is quoting, and a refund needs the exact name. But a spreadsheet may run a name that
   starts with `=`, `+`, `-` or `@`. That matters if shoppers choose their sessions' names.
 
 ## Rules that must always hold
@@ -51,9 +51,9 @@
 - Amounts of zero are never listed or counted, and a section with no rows is left out.
 - `--costs` lists promotions by their two sums added, and gifts by units, largest first. Ties go in
   promotion order, or by SKU. The worst session is the earliest of those that tie.
-- `--costs` prints nothing, not even `--details`, and exits with 2 if a figure that it would print is
-  beyond 2^63 - 1 cents, either way. `--costs-csv` adds nothing up, so it has no such limit.
-- `--costs-csv` always has its header, and its lines end in LF. Sessions are in file order, each with
-  its history amounts, then its ordinary ones, then its gifts. A field that has a double quote is
-  put in quotes, with its own doubled.
+- `--costs` prints nothing, not even `--details`, and exits with 2 if a figure that it would print
+  is beyond 2^63 - 1 cents, either way. `--costs-csv` adds nothing up, so it has no such limit.
+- `--costs-csv` always has its header, and its lines end in LF. Sessions are in file order, each
+  with its history amounts, then its ordinary ones, then its gifts. A field that has a double quote
+  is put in quotes, with its own doubled. One that starts with a byte-order mark is quoted too.
 - The old cart's faults are on purpose. legacy/old_shop/cart.py marks each as HISTORY or ORDINARY.

@@ -53,6 +53,39 @@ report ends with the sessions that had one basket and got different deals, whate
 Nearly all the time goes on refills: about 40 ms for a session of six lines and coupons, under 10 ms
 for five or for fifteen, and 7 s for 500.
 
+## What the mismatches cost
+`--costs` prints [examples/costs.txt](examples/costs.txt) in place of the report. It has a table for
+each cause, one for unearned gifts, and the totals:
+
+    == Cost of history ==
+
+      promotion         sessions  too little  too much  worst
+      bundle tea-party         1        6.00      0.00  bob (line 7)
+      coupon FIVER             1        0.00      5.00  eve (line 23)
+      bundle cuppa             1        0.00      1.50  bob (line 7)
+
+If a figure would pass the limit on a subtotal, it prints nothing, says why, and exits with 2.
+
+`--costs-csv` lists each session's amounts and unearned gifts, for refunds and spreadsheets. It
+can't be combined with `--costs` or `--details`. Names aren't altered, so import them as text if you
+don't trust them: a spreadsheet may run one that starts with `=`.
+
+    line,session,cause,kind,name,amount,units
+    7,bob,history,bundle,cuppa,-1.50,
+    7,bob,history,bundle,tea-party,6.00,
+    13,cleo,history,gift,SPOON,,1
+
+A *middle bill* parts the two causes. A promotion's history amount is its saving on the middle bill
+less that on the old bill, and its ordinary amount is its saving on the new bill less that on the
+middle bill. Positive means that the old cart gave too little. By verdict, the middle bill is:
+- `ordinary`: the old bill.
+- `history`: the new bill.
+- `both`: the old bill, the session's or a refill's, that's nearest the new bill. Distance is the
+  sum, over promotions, of the absolute difference in savings.
+
+A session whose two totals are equal has no amounts. An *unearned gift* is a free unit that only the
+old cart gives. It counts in units, never money, even when the totals are equal.
+
 ## The input
 A session starts with `session NAME`. Each line after that is `add COUNT SKU`, `remove COUNT SKU`,
 `coupon CODE` or `drop CODE`. Blank lines, and lines that start with `#`, are skipped.
@@ -96,6 +129,16 @@ Proved, for a replay:
   kept to show it is one of those. A mismatch is ordinary exactly when neither the session nor a
   refill gets the new deal. The verdict is never `agree` if the two carts' deals differ.
 
+Proved, for the costs:
+- A session's amounts add up to its old total less its new total, to the cent. If those are equal,
+  it has none.
+- Otherwise, each promotion's history and ordinary amounts add up to its saving on the new bill less
+  its saving on the old one.
+- Money is only put down to a cause that the session's verdict names.
+- Whenever "Totals" is worked out, its first four figures are the sums over the sessions. The two
+  causes add up to what the old cart takes less what the new one does, and so do the overcharges
+  less the undercharges.
+
 Only tested:
 - All of the Python, including that its quantities and unit prices don't depend on history, and that
   a refill leaves the old cart holding the basket.
@@ -112,8 +155,15 @@ Only tested:
   goods. Without bulk prices, a mismatch is only called ordinary if one of the old cart's ordinary
   faults is behind it. Without coupons, shoppers who add the same goods and pay different totals are
   all told that it's history, as long as no two mixes of bundles save the same.
+- That the costs are worked out from the session's own bills and refills.
+- Which bill is the middle one for `both`, and the rows of the two tables of costs. Plain models
+  check these on generated bills.
+- That each discount has the right name and kind, the unearned gifts, the order of amounts, how the
+  charges divide into over and under, and that `--costs` is only refused for a figure past the
+  limit.
 - Where the carts parted, which sessions had one basket, reading, printing and the exit code.
 
-Checked as it runs: at each checkout, both carts hold the same lines, unit prices and coupons. On
-every call, Python returns one line for each product, and no negative amount. The Python runs in a
-sandbox, without your files or the network.
+Checked as it runs: at each checkout, both carts hold the same lines, unit prices and coupons, and
+each bill's total and discounts add up to the same subtotal. On every call, Python returns one line
+for each product, and no negative amount. The Python runs in a sandbox, without your files or the
+network.
