@@ -1,9 +1,11 @@
 # Notes
 
 ## Open questions
-- **Should `--costs-csv` guard against formulas?** Here it doesn't, since the ticket's only change
-  to a field is quoting, and a refund needs the exact name. But a spreadsheet may run a name that
-  starts with `=`, `+`, `-` or `@`. That matters if shoppers choose their sessions' names.
+- **When two coupons of a group have the same priority, may the first by code win?** Here it does,
+  even if the other was in use. The ticket says that the one in use stays unless the new one's
+  priority is higher. But then `coupon HELLO, coupon FRIEND` and `coupon FRIEND, coupon HELLO` would
+  cost different amounts, which breaks rule 1 and SPEC.md. Coupons with no `priority` all tie, so
+  give a group's coupons different priorities to choose the winner.
 
 ## Rules that must always hold
 1. The same basket and coupons always cost the same, however I filled the cart.
@@ -16,6 +18,7 @@
 8. For each session, and for the whole file, the amounts add up to the old total less the new total,
    to the cent.
 9. Money is only put down to a cause that the session's verdict names.
+10. A new receipt never has two coupons from one group.
 
 ## Other rules
 - All bundles come before all coupons, and priority orders each kind.
@@ -25,9 +28,13 @@
 - A unit that's in a bundle still counts toward a gift, a bulk price and a minimum spend.
 - A gift isn't a line. It adds nothing to the subtotal or the discount, and earns nothing.
 - Two gifts of one product are two free units, and each leaves with its own purchase.
-- A session may type a SKU in any case. Coupon codes, and SKUs in promotions, must match exactly.
-- Names, SKUs and codes are one word, with no comma. Two sessions may have the same name.
+- A session may type a SKU in any case. Codes, groups, and SKUs in promotions must match exactly.
+- Names, SKUs, codes and groups are one word, with no comma. Two sessions may have the same name.
 - Entering a coupon twice changes nothing. One that's below its minimum stays entered, and waits.
+- A group's coupon in use is its first, by priority and then by code, that's entered, has its
+  minimum spent and saves something at its own turn. That's so even if another would save more.
+- A group's other coupons are accepted, stay in the basket, and can be dropped.
+- A `group` of `null` is refused, as it is for any other name. Leave the field out for no group.
 - A step that can't be taken, such as removing more than the cart has, stops the run with its line
   number, and nothing is reported. So does a quantity, or a subtotal in cents, above 2^63 - 1.
 - A refill adds a bundle's first 99 sets one by one, and the rest at once. It's left out if it
@@ -56,4 +63,6 @@
 - `--costs-csv` always has its header, and its lines end in LF. Sessions are in file order, each
   with its history amounts, then its ordinary ones, then its gifts. A field that has a double quote
   is put in quotes, with its own doubled. One that starts with a byte-order mark is quoted too.
+- `--costs-csv` leaves names as they are, though a spreadsheet may run one that starts with `=`,
+  `+`, `-` or `@`.
 - The old cart's faults are on purpose. legacy/old_shop/cart.py marks each as HISTORY or ORDINARY.
