@@ -27,7 +27,15 @@ pub type Percent = Int where 1 <= it <= 100
 pub type Reduction = percent(Percent) | amount(Amount)
 
 // Reduces what's left to pay, if the subtotal before any discount is at least min_spend.
-pub data Coupon { code: Name, priority: Int = 0, off: Reduction, min_spend: Amount = 0 }
+pub data Coupon {
+  code: Name,
+  group: Name? = none,  // the new cart takes off only one coupon from each
+  priority: Int = 0,
+  off: Reduction,
+  min_spend: Amount = 0,
+}
+
+pub Coupon is Json { null_is_none = false }
 
 // One free unit for a basket that holds the purchase.
 pub data Gift { sku: Name, purchase: Goods }

@@ -38,3 +38,19 @@ test "a value that makes no sense is refused, with where it is" {
   expect objection("cuppa", "a cuppa").contains("must be one word")
   expect objection("min_spend", "minimum").starts_with(`"coupons[1]": line 15`)
 }
+
+test "a coupon may have a group, which keeps its case" {
+  shop = Shop.read(example_shop.replace(`"FIVER",`, `"FIVER", "group": "Welcome",`))
+  expect shop.coupons[0].group is none and shop.coupons[1].group == "Welcome"
+}
+
+test "a group is one word, with no comma" {
+  group = each("", "new shoppers", "new,shoppers")
+  reason = objection(`"FIVER",`, "\"FIVER\", \"group\": \"{group}\",")
+  expect reason.contains("coupons[1].group") and reason.contains("must be one word, with no comma")
+}
+
+test "a group that isn't text is refused" {
+  group = each("null", "7", `["welcome"]`)
+  expect objection(`"FIVER",`, "\"FIVER\", \"group\": {group},").contains("coupons[1].group")
+}
