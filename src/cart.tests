@@ -1,5 +1,5 @@
 import ./helpers { Move, ShopSketch, WideMove, WideSketch, tea_shop }
-import ./shop { Money, Quantity }
+import ./shop { Coupon, Money, Quantity }
 
 // A slow, plain cart that handles one unit at a time, and uses neither Python nor pricing.
 type Model { units: List<Name> = [], codes: Set<Text> = Set() }
@@ -92,7 +92,9 @@ fn Model.checkout(self, shop: Shop) -> (Bill, Owed) {
     }
   }
 
-  for coupon in shop.coupons.sorted_by(coupon => (-coupon.priority, coupon.code[..])) {
+  var waiting = shop.coupons.sorted_by(coupon => (-coupon.priority, coupon.code[..]))
+  while not waiting.is_empty() {
+    coupon = waiting.remove(0)
     if not @codes.has(coupon.code) or subtotal < coupon.min_spend.units { continue }
     off = match coupon.off {
       :percent(percent) => (total * percent + 50) / 100
@@ -103,6 +105,7 @@ fn Model.checkout(self, shop: Shop) -> (Bill, Owed) {
     if off > 0 {
       discounts.push(Discount { kind: :coupon, name: coupon.code, amount: Money.units(off) })
       take_off(edit owed, off, copy owed)
+      waiting.retain(other => other.group is none or other.group != coupon.group)
     }
   }
 
@@ -218,4 +221,47 @@ test "a coupon that's entered twice counts once, and one drop takes it away" {
 
   cart.apply(:drop("FIVER"))
   expect cart.basket.coupons.is_empty() and cart.bill().total == 36
+}
+
+// FRIEND would save more than HELLO, but has the lower priority.
+fn shop_with_group() -> Shop {
+  var shop = tea_shop()
+  shop.coupons = [
+    Coupon { code: "WELCOME", group: "welcome", priority: 3, off: :amount(5), min_spend: 30 },
+    Coupon { code: "HELLO", group: "welcome", priority: 2, off: :amount(2) },
+    Coupon { code: "FRIEND", group: "welcome", priority: 1, off: :amount(3) },
+  ]
+  shop
+}
+
+fn Cart.codes_in_use(self) -> List<Name> { @receipt.coupons.map(use => use.coupon.code) }
+
+test "a group's highest coupon that can be used is in use, and the others wait" {
+  shop = shop_with_group()
+  store = Store.open(shop)
+  var cart = Cart.new(shop, store)
+  cart.apply(:add("POT", 2))
+  steps: List<(Change, Name)> = [
+    (:coupon("HELLO"), "HELLO"),
+    (:coupon("FRIEND"), "HELLO"),
+    (:coupon("WELCOME"), "WELCOME"),
+    (:remove("POT", 1), "HELLO"),
+    (:add("POT", 1), "WELCOME"),
+    (:drop("HELLO"), "WELCOME"),
+    (:drop("WELCOME"), "FRIEND"),
+  ]
+  for (change, code) in steps {
+    cart.apply(change)
+    expect cart.codes_in_use() == [code]
+  }
+}
+
+test "a tie in a group goes to the first code, whichever was entered first" {
+  var shop = shop_with_group()
+  for edit coupon in shop.coupons { coupon.priority = 0 }
+  store = Store.open(shop)
+  var cart = Cart.new(shop, store)
+  changes: List<Change> = [:coupon("HELLO"), :add("POT", 1), :coupon("FRIEND")]
+  for change in each(changes, changes.reversed()) { cart.apply(change) }
+  expect cart.codes_in_use() == ["FRIEND"] and cart.bill().total == 21
 }

@@ -20,12 +20,20 @@ pub fn bill(discounts: List<Discount>, subtotal: Amount = 100) -> Bill {
 // Generated shops and sessions use few names and small numbers, so that promotions often compete.
 pub type Sku = a | b | c
 pub type Code = x | y | z
+pub type Group = welcome | staff
 pub type Few = Int where 1 <= it <= 3
 pub type Cents = Int where 0 <= it <= 999
 
 pub data GoodsSketch { first: (Sku, Few), second: (Sku, Few) }
 pub data BundleSketch { priority: Few, goods: GoodsSketch, price: Cents }
-pub data CouponSketch { priority: Few, percent: Percent?, amount: Cents, min_spend: Cents }
+
+pub data CouponSketch {
+  group: Group?,
+  priority: Few,
+  percent: Percent?,
+  amount: Cents,
+  min_spend: Cents,
+}
 
 pub data ShopSketch {
   prices: [(Cents, Cents); 3],  // the usual price, and the price for four or more
@@ -42,7 +50,7 @@ fn GoodsSketch.goods(self, suffix: Str) -> Goods {
   goods
 }
 
-// Every name in the shop ends with the suffix.
+// Every name in the shop ends with the suffix, except a group's, so that two shops can share one.
 pub fn ShopSketch.shop(self, suffix: Str = "") -> Shop {
   var shop = Shop { products: [] }
   for at, (usual, bulk) in @prices {
@@ -66,6 +74,7 @@ pub fn ShopSketch.shop(self, suffix: Str = "") -> Shop {
   for at, coupon in @coupons {
     shop.coupons.push(Coupon {
       code: Code.all[2 - at].name + suffix,
+      group: coupon.group.map(group => group.name),
       priority: coupon.priority,
       off: if coupon.percent is some(percent) {
         :percent(percent)

@@ -284,6 +284,9 @@ fn Receipt.apply_coupons(edit self, coupons: [Coupon]) {
     invariant every use in @coupons { coupons[..at].has(use.coupon) }
     invariant every done in coupons[..at] { coupon_had_its_turn(done, @coupons, to_pay) }
 
+    // Higher coupons have had their turns, so the first of a group to save something has won.
+    if coupon.group is some(group) and @has_coupon_from(group) { continue }
+
     spec earlier = @coupons
     prove every use in earlier { not coupon_outranks(coupon, use.coupon) }
     @apply_coupon(coupon)
@@ -293,6 +296,10 @@ fn Receipt.apply_coupons(edit self, coupons: [Coupon]) {
       if @coupons.last() is some(use) { coupon_keeps_its_turn(done, earlier, use, to_pay) }
     }
   }
+}
+
+fn Receipt.has_coupon_from(self, group: Name) -> Bool {
+  @coupons.any(use => use.coupon.group == group)
 }
 
 // Takes the coupon off what's left to pay, after the promotions that came before it.

@@ -110,3 +110,14 @@ test "two gifts of one product are two free units, and each leaves with its own 
   expect receipt_for([("HONEY", 2), ("POT", 1)], shop: shop).gifts == ["MUG", "SPOON", "SPOON"]
   expect receipt_for([("HONEY", 1), ("POT", 1)], shop: shop).gifts == ["MUG", "SPOON"]
 }
+
+test "a coupon that would save nothing after those above it doesn't keep its group out" {
+  var shop = tea_shop()
+  shop.coupons = [
+    Coupon { code: "MOST", priority: 3, off: :amount(8.60) },
+    Coupon { code: "ONE", group: "small", priority: 2, off: :percent(1) },
+    Coupon { code: "DIME", group: "small", priority: 1, off: :amount(0.10) },
+  ]
+  expect receipt_for([("MUG", 1)], ["ONE", "DIME"], shop).total() == 8.91
+  expect receipt_for([("MUG", 1)], ["ONE", "DIME", "MOST"], shop).total() == 0.30
+}

@@ -308,6 +308,11 @@ fn with_rival_bundles(take shop: Shop) -> Shop {
   shop
 }
 
+fn without_groups(take shop: Shop) -> Shop {
+  for edit coupon in shop.coupons { coupon.group = none }
+  shop
+}
+
 type Units = Int where 1 <= it <= 6
 
 // Adds that many of each of the shop's products, and then enters the chosen coupons.
@@ -320,7 +325,7 @@ fn changes_for(shop: Shop, units: [Units], is_entered: [Bool]) -> List<Change> {
   changes
 }
 
-// Whether the basket meets one of the two faults that the old cart marks as ORDINARY.
+// Whether the basket meets one of the three faults that the old cart marks as ORDINARY.
 fn meets_an_ordinary_fault(shop: Shop, finding: Finding) -> Bool {
   subtotal = finding.receipt.subtotal()
   var to_pay = (subtotal - finding.receipt.bundles.sum(use => use.saving)).units
@@ -329,9 +334,11 @@ fn meets_an_ordinary_fault(shop: Shop, finding: Finding) -> Bool {
     to_pay -= use.saving.units
   }
 
-  shop.coupons.any(
-    coupon => finding.basket.coupons.has(coupon.code) and coupon.min_spend == subtotal
+  usable = shop.coupons.filter(
+    coupon => finding.basket.coupons.has(coupon.code) and coupon.min_spend <= subtotal
   )
+  groups = usable.filter_map(coupon => coupon.group)
+  usable.any(coupon => coupon.min_spend == subtotal) or Set.of(groups).size < groups.size
 }
 
 test "a mismatch is only called ordinary if an ordinary fault is behind it" (
@@ -339,13 +346,16 @@ test "a mismatch is only called ordinary if an ordinary fault is behind it" (
   units: [Units; 6],
   is_entered: [Bool; 6],
 ) {
-  shop = with_rival_bundles(sketch.shop())
-  store = Store.open(shop)
+  // Two coupons of a group would excuse most baskets, so each is tried without groups too.
+  grouped = with_rival_bundles(sketch.shop())
+  for shop in [grouped, without_groups(grouped)] {
+    store = Store.open(shop)
 
-  // The first basket fits in one aisle, and has few enough orders to try them all.
-  for changes in [changes_for(shop, units[..3], []), changes_for(shop, units, is_entered)] {
-    finding = replay(shop, store, session_of(shop, store, changes))
-    expect not finding.verdict.is_ordinary_mismatch or meets_an_ordinary_fault(shop, finding)
+    // The first basket fits in one aisle, and has few enough orders to try them all.
+    for changes in [changes_for(shop, units[..3], []), changes_for(shop, units, is_entered)] {
+      finding = replay(shop, store, session_of(shop, store, changes))
+      expect not finding.verdict.is_ordinary_mismatch or meets_an_ordinary_fault(shop, finding)
+    }
   }
 }
 

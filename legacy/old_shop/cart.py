@@ -109,6 +109,7 @@ class Cart:
         for name, saving in savings.items():
             take_off(Bundle, name, saving)
         # HISTORY: coupons stack in the order that they attached.
+        # ORDINARY: they all stack, since this cart knows nothing of groups.
         for coupon in self.coupons.values():
             # ORDINARY: a fraction of a cent is dropped, and not rounded.
             take_off(Coupon, coupon.code, coupon.amount + total * coupon.percent // 100)
