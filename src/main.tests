@@ -334,3 +334,221 @@ test "a figure past the limit stops --costs, and nothing else" with scenarios {
     expect run_command("shop -", input: input).exit_code == 0
   })
 }
+
+const welcome_shop: Text = `{ "products": [{ "sku": "TEA", "price": 4.50 },`
+  + `{ "sku": "MUG", "price": 9.00 }, { "sku": "POT", "price": 24.00 }],`
+  + `"bundles": [{ "name": "cuppa", "goods": { "MUG": 1, "TEA": 1 }, "price": 12.00 }],`
+  + `"coupons": [`
+  + `{ "code": "WELCOME", "group": "welcome", "priority": 3, "off": { "amount": 5.00 },`
+  + `  "min_spend": 30.00 },`
+  + `{ "code": "HELLO", "group": "welcome", "priority": 2, "off": { "amount": 2.00 } },`
+  + `{ "code": "FRIEND", "group": "welcome", "priority": 1, "off": { "amount": 3.00 } }] }`
+
+const welcome_sessions: Text = "session ann\nadd 2 POT\ncoupon HELLO\ncoupon WELCOME\n"
+  + "session bob\nadd 1 POT\ncoupon WELCOME\ncoupon HELLO\ncoupon FRIEND\n"
+  + "session cleo\nadd 1 POT\ncoupon HELLO\ncoupon FRIEND\ndrop FRIEND\n"
+
+test "stacking a group is an ordinary mismatch, and the basket lists both codes" with scenarios {
+  input = "session ann\nadd 2 POT\ncoupon HELLO\ncoupon WELCOME\n"
+  expected = """
+    == Ordinary mismatch ==
+
+    ann: 2 POT, coupon HELLO, coupon WELCOME
+      old  41.00  HELLO -2.00, WELCOME -5.00
+      new  43.00  WELCOME -5.00
+      The carts disagree from line 4 on: coupon WELCOME
+      Refilling changes the old deal in 0 of 6 orders tried.
+
+    1 session: agree 0, ordinary 1, history 0, both 0
+
+    """
+  with_tool(() => {
+    write_file("shop", welcome_shop)
+    expect run_command("shop -", input: input) == CommandResult { exit_code: 1, stdout: expected }
+  })
+}
+
+test "--costs says what stacking a group costs" with scenarios {
+  expected = """
+    == Cost of ordinary mismatches ==
+
+      promotion      sessions  too little  too much  worst
+      coupon FRIEND         1        0.00      3.00  bob (line 5)
+      coupon HELLO          1        0.00      2.00  ann (line 1)
+
+    == Totals ==
+
+      new cart  87.00
+      history    0.00
+      ordinary  -5.00
+      old cart  82.00
+      Overcharged 0.00 in 0 sessions, and undercharged 5.00 in 2 sessions.
+
+    3 sessions: agree 1, ordinary 2, history 0, both 0
+
+    """
+  with_tool(() => {
+    write_file("shop", welcome_shop)
+    expect run_command("--costs shop -", input: welcome_sessions)
+      == CommandResult { exit_code: 1, stdout: expected }
+  })
+}
+
+test "--costs-csv lists the coupons that a group leaves out" with scenarios {
+  rows = """
+    1,ann,ordinary,coupon,HELLO,-2.00,
+    5,bob,ordinary,coupon,FRIEND,-3.00,
+
+    """
+  with_tool(() => {
+    write_file("shop", welcome_shop)
+    expect run_command("--costs-csv shop -", input: welcome_sessions)
+      == CommandResult { exit_code: 1, stdout: csv_header + rows }
+  })
+}
+
+test "--details shows a group's coupons taking each other's place" with scenarios {
+  input = "session dev\nadd 1 MUG\nadd 1 TEA\ncoupon FRIEND\ncoupon WELCOME\ncoupon HELLO\n"
+    + "add 1 POT\nremove 1 POT\ndrop HELLO\n"
+  expected = """
+    == Step by step ==
+
+    dev
+      line  step              old    new
+         2  add 1 MUG        9.00   9.00
+         3  add 1 TEA       12.00  12.00
+         4  coupon FRIEND    9.00   9.00
+         5  coupon WELCOME   9.00   9.00
+         6  coupon HELLO     7.00  10.00  differs
+         7  add 1 POT       26.00  31.00  differs
+         8  remove 1 POT     2.00  10.00  differs
+         9  drop HELLO       4.00   9.00  differs
+
+      new receipt    bundled   cost  discount  to pay
+      1 MUG at 9.00        1   9.00      3.00    6.00
+      1 TEA at 4.50        1   4.50      1.50    3.00
+      total                   13.50      4.50    9.00
+
+    == Cost of history ==
+
+      promotion       sessions  too little  too much  worst
+      coupon WELCOME         1        0.00      5.00  dev (line 1)
+
+    == Totals ==
+
+      new cart   9.00
+      history   -5.00
+      ordinary   0.00
+      old cart   4.00
+      Overcharged 0.00 in 0 sessions, and undercharged 5.00 in 1 session.
+
+    1 session: agree 0, ordinary 0, history 1, both 0
+
+    """
+  with_tool(() => {
+    write_file("shop", welcome_shop)
+    expect run_command("--details --costs shop -", input: input)
+      == CommandResult { exit_code: 1, stdout: expected }
+  })
+}
+
+test "a group's coupon is taken off at its own priority, and stacks with other groups"
+    with scenarios {
+  shop = `{ "products": [{ "sku": "TEA", "price": 4.50 }, { "sku": "MUG", "price": 9.00 },`
+    + `{ "sku": "POT", "price": 24.00 }], "coupons": [`
+    + `{ "code": "WELCOME", "group": "welcome", "priority": 5, "off": { "amount": 5.00 },`
+    + `  "min_spend": 30.00 },`
+    + `{ "code": "TENOFF", "priority": 4, "off": { "percent": 10 } },`
+    + `{ "code": "HELLO", "group": "welcome", "priority": 3, "off": { "amount": 2.00 } },`
+    + `{ "code": "STAFF", "group": "Welcome", "priority": 2, "off": { "amount": 1.00 } },`
+    + `{ "code": "SORRY", "priority": 1, "off": { "amount": 0.50 } }] }`
+  input = "session eve\nadd 1 POT\ncoupon WELCOME\ncoupon TENOFF\ncoupon HELLO\n"
+    + "coupon STAFF\ncoupon SORRY\n"
+  expected = """
+    == Step by step ==
+
+    eve
+      line  step              old    new
+         2  add 1 POT       24.00  24.00
+         3  coupon WELCOME  24.00  24.00
+         4  coupon TENOFF   21.60  21.60
+         5  coupon HELLO    19.60  19.60
+         6  coupon STAFF    18.60  18.60
+         7  coupon SORRY    18.10  18.10
+
+      new receipt     bundled   cost  discount  to pay
+      1 POT at 24.00        0  24.00      5.90   18.10
+      total                    24.00      5.90   18.10
+
+    == Totals ==
+
+      new cart  18.10
+      history    0.00
+      ordinary   0.00
+      old cart  18.10
+      Overcharged 0.00 in 0 sessions, and undercharged 0.00 in 0 sessions.
+
+    1 session: agree 0, ordinary 0, history 1, both 0
+
+    """
+  with_tool(() => {
+    write_file("shop", shop)
+    expect run_command("--details --costs shop -", input: input)
+      == CommandResult { exit_code: 1, stdout: expected }
+  })
+}
+
+test "a coupon only takes over its group once it saves something" with scenarios {
+  shop = `{ "products": [{ "sku": "PIN", "price": 0.40 }], "coupons": [`
+    + `{ "code": "ONE", "group": "small", "priority": 2, "off": { "percent": 1 } },`
+    + `{ "code": "DIME", "group": "small", "priority": 1, "off": { "amount": 0.10 } }] }`
+  input = "session fay\nadd 1 PIN\ncoupon ONE\ncoupon DIME\nadd 1 PIN\n"
+  expected = """
+    == Step by step ==
+
+    fay
+      line  step          old   new
+         2  add 1 PIN    0.40  0.40
+         3  coupon ONE   0.40  0.40
+         4  coupon DIME  0.30  0.30
+         5  add 1 PIN    0.70  0.79  differs
+
+      new receipt    bundled  cost  discount  to pay
+      2 PIN at 0.40        0  0.80      0.01    0.79
+      total                   0.80      0.01    0.79
+
+    == Cost of ordinary mismatches ==
+
+      promotion    sessions  too little  too much  worst
+      coupon DIME         1        0.00      0.10  fay (line 1)
+      coupon ONE          1        0.01      0.00  fay (line 1)
+
+    == Totals ==
+
+      new cart   0.79
+      history    0.00
+      ordinary  -0.09
+      old cart   0.70
+      Overcharged 0.00 in 0 sessions, and undercharged 0.09 in 1 session.
+
+    1 session: agree 0, ordinary 1, history 0, both 0
+
+    """
+  with_tool(() => {
+    write_file("shop", shop)
+    expect run_command("--details --costs shop -", input: input)
+      == CommandResult { exit_code: 1, stdout: expected }
+  })
+}
+
+test "a shop whose group is two words is refused" with scenarios {
+  shop = `{ "products": [{ "sku": "TEA", "price": 4.50 }, { "sku": "MUG", "price": 9.00 },`
+    + `{ "sku": "POT", "price": 24.00 }],`
+    + `"coupons": [{ "code": "HELLO", "group": "new shoppers", "off": { "amount": 2.00 } }] }`
+  with_tool(() => {
+    write_file("shop", shop)
+    ran = run_command("shop -", input: "session gil\nadd 1 POT\n")
+    expect ran.exit_code == 2 and ran.stdout == ""
+    expect ran.stderr.contains("must be one word, with no comma")
+  })
+}
