@@ -4,8 +4,8 @@ part proofs/pricing
 import ./basket { Basket, Line, includes }
 import ./rules {
   bundle_had_its_turn, bundle_outranks, cents_off, cents_saved, coupon_had_its_turn,
-  coupon_outranks, is_earned, is_in_proportion, qualifies, saves_its_due, stack_up, taken_by_turn,
-  units_earned, units_in,
+  coupon_outranks, is_earned, is_in_proportion, one_per_group, qualifies, saves_its_due, stack_up,
+  taken_by_turn, units_earned, units_in,
 }
 import ./shop { Amount, Bundle, Coupon, Gift, Goods, Money, Name, Shop }
 
@@ -95,7 +95,11 @@ pub fn price(shop: Shop, basket: Basket) -> Receipt {
     shop.coupons.has(use.coupon) and qualifies(use.coupon, basket)
   }
 
-  // Coupons come after the bundles, by priority, and none is passed over or used twice.
+  // I never get two coupons from one group.
+  claim one_per_group(result.coupons)
+
+  // Coupons come after the bundles, by priority. None is used twice, or passed over except for one
+  // above it in its group.
   claim result.coupons.sorted((a, b) => coupon_outranks(a.coupon, b.coupon))
   claim stack_up(result.coupons, result.cents_after_bundles())
   claim every coupon in shop.coupons {
@@ -269,6 +273,7 @@ fn Receipt.apply_coupons(edit self, coupons: [Coupon]) {
   claim @lines() == old @lines()
   claim every use in @coupons { coupons.has(use.coupon) }
   claim @coupons.sorted((a, b) => coupon_outranks(a.coupon, b.coupon))
+  claim one_per_group(@coupons)
   claim stack_up(@coupons, @cents_after_bundles())
   claim every coupon in coupons {
     coupon_had_its_turn(coupon, @coupons, @cents_after_bundles())
@@ -281,6 +286,7 @@ fn Receipt.apply_coupons(edit self, coupons: [Coupon]) {
   spec to_pay = @cents_after_bundles()
   for at, coupon in coupons {
     invariant @cents_after_bundles() == to_pay
+    invariant one_per_group(@coupons)
     invariant every use in @coupons { coupons[..at].has(use.coupon) }
     invariant every done in coupons[..at] { coupon_had_its_turn(done, @coupons, to_pay) }
 

@@ -74,9 +74,24 @@ pub spec fn stack_up(uses: [CouponUse], to_pay: Int) -> Bool {
   }
 }
 
-// The coupon was used, or else it would have saved nothing when its turn came.
+// Coupons that have no group don't share one.
+spec fn share_a_group(one: Coupon, other: Coupon) -> Bool {
+  one.group is not none and one.group == other.group
+}
+
+pub spec fn one_per_group(uses: [CouponUse]) -> Bool {
+  every at, use in uses {
+    every earlier in uses[..at] { not share_a_group(earlier.coupon, use.coupon) }
+  }
+}
+
+// The coupon was used, or one above it in its group was, or else it would have saved nothing when
+// its turn came.
 pub spec fn coupon_had_its_turn(coupon: Coupon, uses: [CouponUse], to_pay: Int) -> Bool {
   uses.any(use => use.coupon == coupon)
+    or uses.any(
+      use => share_a_group(use.coupon, coupon) and not coupon_outranks(coupon, use.coupon)
+    )
     or cents_off(coupon.off, to_pay - saved_by_turn(coupon, uses)) <= 0
 }
 
