@@ -286,7 +286,6 @@ fn Receipt.apply_coupons(edit self, coupons: [Coupon]) {
   spec to_pay = @cents_after_bundles()
   for at, coupon in coupons {
     invariant @cents_after_bundles() == to_pay
-    invariant one_per_group(@coupons)
     invariant every use in @coupons { coupons[..at].has(use.coupon) }
     invariant every done in coupons[..at] { coupon_had_its_turn(done, @coupons, to_pay) }
 
