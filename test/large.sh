@@ -1,6 +1,6 @@
 #!/bin/sh
 # Runs the built program, $PROGRAM, on 5,000 small sessions and a basket of 300 lines, for the
-# report and for the costs.
+# report and for the costs. Then it runs it on a basket of 200 coupons in groups.
 set -eu
 
 # Each product is in a bundle with the next, and the later bundles have the higher priority.
@@ -43,3 +43,23 @@ code=0
 test "$code" = 1
 test "$(grep -c '^[0-9]*,s[0-9]*,history,bundle,b[0-9]*,-1.00,$' costs.csv)" = 2500
 test "$(wc -l < costs.csv)" -eq 2501
+
+# One shopper enters 200 codes, of 1.00 each, from ten groups.
+{
+  echo '{ "products": [{ "sku": "P0", "price": 500 }], "coupons": ['
+  for n in $(seq 200); do
+    [ "$n" = 1 ] || echo ,
+    echo "{ \"code\": \"C$n\", \"group\": \"g$((n % 10))\", \"off\": { \"amount\": 1 } }"
+  done
+  echo '] }'
+} > shop
+
+{
+  printf 'session collector\nadd 1 P0\n'
+  for n in $(seq 200); do echo "coupon C$n"; done
+} > sessions
+
+code=0
+"$PROGRAM" --costs shop sessions > costs || code=$?
+test "$code" = 1
+grep -qx '  ordinary  *-190.00' costs
