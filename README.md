@@ -90,12 +90,17 @@ old cart gives. It counts in units, never money, even when the totals are equal.
 A session starts with `session NAME`. Each line after that is `add COUNT SKU`, `remove COUNT SKU`,
 `coupon CODE` or `drop CODE`. Blank lines, and lines that start with `#`, are skipped.
 
-[examples/shop.json](examples/shop.json) shows every field of a shop. The new cart applies them so:
+[examples/shop.json](examples/shop.json) shows every field of a shop but a coupon's `group`. The new
+cart applies them so:
 - **Prices:** every unit on a line costs the lowest price that its quantity qualifies for.
 - **Bundles** come first, the highest `priority` first. Each repeats while it has free units, and is
   skipped if it would save nothing.
 - **Coupons** come next, the highest `priority` first, and each reduces what's left to pay.
   `min_spend` is compared with the subtotal before discounts. Half a cent goes to the shopper.
+- **A group** of coupons, each with the same `"group": "welcome"`, has only one taken off. That's
+  the highest `priority` that's entered, has its minimum spent and saves something at its turn. A
+  tie goes to the code that sorts first, whichever was entered first. The others stay entered, and
+  wait. The old cart stacks them all, so `--costs` shows what that costs.
 - **A gift** is one free unit, for as long as the basket holds its `purchase`.
 
 ## How sure it is
@@ -112,7 +117,9 @@ Proved, for the new cart:
 - Bundles go by priority, and then by name. Each one that saves something repeats until too few
   units are left for it, and never loses a unit to one below it.
 - A coupon is only used if it was entered and its minimum is spent. Each such coupon is taken once,
-  after the bundles and by priority, off what's left to pay, unless it would save nothing.
+  after the bundles and by priority, off what's left to pay, unless it would save nothing or one
+  above it in its group is used.
+- A receipt never has two coupons from one group.
 - A product is among the gifts exactly when the basket holds a purchase that earns it, with one free
   unit for each gift that's earned.
 - The line discounts add up exactly to the total discount, which is what the bundles and coupons
@@ -153,8 +160,9 @@ Only tested:
   in every order. The latter is tested for 7 to 12 entries.
 - That the refills are enough to find history, in generated shops where no bundle holds another's
   goods. Without bulk prices, a mismatch is only called ordinary if one of the old cart's ordinary
-  faults is behind it. Without coupons, shoppers who add the same goods and pay different totals are
-  all told that it's history, as long as no two mixes of bundles save the same.
+  faults, such as stacking a group, could be behind it. Without coupons, shoppers who add the same
+  goods and pay different totals are all told that it's history, as long as no two mixes of bundles
+  save the same.
 - That the costs are worked out from the session's own bills and refills.
 - Which bill is the middle one for `both`, and the rows of the two tables of costs. Plain models
   check these on generated bills.
