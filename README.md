@@ -105,20 +105,24 @@ cart applies them so:
 
 ## How sure it is
 The proofs cover the Stet code, for calls that return. They take Python's answers as given, and they
-start from a shop and sessions that have been read, and end before anything is printed.
+start from a shop and sessions that have been read, and end before anything is printed. They don't
+say that a good `add` or `remove` is accepted, or that a good session is replayed to its end. That's
+only tested.
 
 Proved, for the new cart:
 - Two carts in one shop with the same lines, unit prices and coupons have the same receipt, whatever
   happened to them before.
-- Its lines are the ones that Python returned after the last change. Any of the shop's coupons can
-  be entered, counts once, and stays until it's dropped. A refused change leaves its basket alone.
+- The cart's quantities and unit prices are the ones that Python gave after the last change. A
+  refused change leaves the basket alone.
+- Any of the shop's coupons can be entered. It counts once, and stays until it's dropped.
 - No unit counts toward two bundles, and a bundle is only used if the shop offers it and the basket
   holds its goods. It saves what those goods cost above its price.
 - Bundles go by priority, and then by name. Each one that saves something repeats until too few
   units are left for it, and never loses a unit to one below it.
-- A coupon is only used if it was entered and its minimum is spent. Each such coupon is taken once,
-  after the bundles and by priority, off what's left to pay, unless it would save nothing or one
-  above it in its group is used.
+- Coupons come after the bundles, by priority and then by code. Each is taken off what's left to
+  pay, and none is taken twice.
+- A coupon is only used if it was entered and its minimum is spent. Such a coupon is only left out
+  if it would save nothing at its turn, or if one that goes before it in its group is used.
 - A receipt never has two coupons from one group.
 - A product is among the gifts exactly when the basket holds a purchase that earns it, with one free
   unit for each gift that's earned.
@@ -132,9 +136,10 @@ Proved, for a replay:
 - Both carts are given the session's steps, all of them and in order.
 - There's at least one refill. Each gives an empty old cart every unit and coupon of the basket
   that's reported, and nothing else, however its lines are split or its orders are sampled.
-- History is blamed exactly when a refill's deal differs from the session's, and the refill that's
-  kept to show it is one of those. A mismatch is ordinary exactly when neither the session nor a
-  refill gets the new deal. The verdict is never `agree` if the two carts' deals differ.
+- The verdict follows the table under "The verdicts", for the refills that were tried. It isn't
+  proved that they're enough, so even an `agree` basket may cost more or less in another order.
+- The verdict is never `agree` if the two carts' deals differ.
+- The refill that comes with `history` or `both` did get another deal than the session.
 
 Proved, for the costs:
 - A session's amounts add up to its old total less its new total, to the cent. If those are equal,
@@ -142,8 +147,8 @@ Proved, for the costs:
 - Otherwise, each promotion's history and ordinary amounts add up to its saving on the new bill less
   its saving on the old one.
 - Money is only put down to a cause that the session's verdict names.
-- Whenever "Totals" is worked out, its first four figures are the sums over the sessions. The two
-  causes add up to what the old cart takes less what the new one does, and so do the overcharges
+- In the totals of `--costs`, each cart's and each cause's figure is the sum over the sessions. The
+  two causes add up to what the old cart takes less what the new one does, and so do the overcharges
   less the undercharges.
 
 Only tested:
@@ -163,7 +168,8 @@ Only tested:
   faults, such as stacking a group, could be behind it. Without coupons, shoppers who add the same
   goods and pay different totals are all told that it's history, as long as no two mixes of bundles
   save the same.
-- That the costs are worked out from the session's own bills and refills.
+- That the costs are worked out from the session's own bills and refills, and that each promotion's
+  saving on the new bill is the one on the receipt. Only the sum of those savings is proved to match.
 - Which bill is the middle one for `both`, and the rows of the two tables of costs. Plain models
   check these on generated bills.
 - That each discount has the right name and kind, the unearned gifts, the order of amounts, how the
