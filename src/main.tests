@@ -552,3 +552,44 @@ test "a shop whose group is two words is refused" with scenarios {
     expect ran.stderr.contains("must be one word, with no comma")
   })
 }
+
+const honey_shop: Text = `{ "products": [{ "sku": "HONEY", "price": 6.25 },`
+  + `{ "sku": "SPOON", "price": 2.00 }], "gifts": [{ "sku": "SPOON", "purchase": { "HONEY": 2 } }] }`
+
+test "a log whose lines end in CR is read past its first comment" with scenarios {
+  expected = """
+    == Depends on history ==
+
+    cleo: 1 HONEY
+      old            6.25  free SPOON
+      new            6.25
+      old, refilled  6.25
+      The carts disagree from line 4 on: remove 1 HONEY
+      Refilling changes the old deal in 1 of 1 orders tried, as in: add 1 HONEY
+
+    1 session: agree 0, ordinary 0, history 1, both 0
+
+    """
+  with_tool(() => {
+    write_file("shop", honey_shop)
+    expect run_command("shop -", input: "# log\rsession cleo\radd 2 HONEY\rremove 1 HONEY\r")
+      == CommandResult { exit_code: 1, stdout: expected }
+  })
+}
+
+test "a log may mix its line ends, and each counts once" with scenarios {
+  input = "session ann\r\nadd 2 HONEY\n# she puts one back\rremove 1 HONEY\r\r\n"
+    + "session bob\n\radd 3 HONEY\r\n# so does he\rremove 2 HONEY\n"
+    + "session cleo\radd 2 HONEY\rremove 1 HONEY"
+  rows = """
+    1,ann,history,gift,SPOON,,1
+    6,bob,history,gift,SPOON,,1
+    11,cleo,history,gift,SPOON,,1
+
+    """
+  with_tool(() => {
+    write_file("shop", honey_shop)
+    expect run_command("--costs-csv shop -", input: input)
+      == CommandResult { exit_code: 1, stdout: csv_header + rows }
+  })
+}
