@@ -19,6 +19,7 @@
    to the cent.
 9. Money is only put down to a cause that the session's verdict names.
 10. A new receipt never has two coupons from one group.
+11. My log gets the same answers however its lines end.
 
 ## Other rules
 - All bundles come before all coupons, and priority orders each kind.

@@ -90,6 +90,9 @@ old cart gives. It counts in units, never money, even when the totals are equal.
 A session starts with `session NAME`. Each line after that is `add COUNT SKU`, `remove COUNT SKU`,
 `coupon CODE` or `drop CODE`. Blank lines, and lines that start with `#`, are skipped.
 
+A line ends at LF, at CRLF or at a CR alone, in any mix, and nothing else ends one. Each counts once
+in line numbers, so CR and then CRLF is two line ends.
+
 [examples/shop.json](examples/shop.json) shows every field of a shop but a coupon's `group`. The new
 cart applies them so:
 - **Prices:** every unit on a line costs the lowest price that its quantity qualifies for.

@@ -8,8 +8,11 @@ pub data Session { line_number: Int, name: Name, steps: List<Step> = [] }
 pub data InvalidLine { line_number: Int, reason: Text }
 
 pub fn read_sessions(text: Str) -> List<Session> {
+  // A CR alone ends a line too, which `lines` doesn't know.
+  with_lf = text.replace("\r\n", "\n").replace("\r", "\n")
+
   var sessions = List<Session>()
-  for index, line in text.trim_prefix("\u{feff}").lines() {
+  for index, line in with_lf.trim_prefix("\u{feff}").lines() {
     line_number = index + 1
     words = line.words().list()
     if words.is_empty() or words[0].starts_with("#") { continue }
