@@ -1,11 +1,7 @@
 # Notes
 
 ## Open questions
-- **When two coupons of a group have the same priority, may the first by code win?** Here it does,
-  even if the other was in use. The ticket says that the one in use stays unless the new one's
-  priority is higher. But then `coupon HELLO, coupon FRIEND` and `coupon FRIEND, coupon HELLO` would
-  cost different amounts, which breaks rule 1 and SPEC.md. Coupons with no `priority` all tie, so
-  give a group's coupons different priorities to choose the winner.
+None.
 
 ## Rules that must always hold
 1. The same basket and coupons always cost the same, however I filled the cart.
