@@ -593,3 +593,112 @@ test "a log may mix its line ends, and each counts once" with scenarios {
       == CommandResult { exit_code: 1, stdout: csv_header + rows }
   })
 }
+
+// What --costs prints if every session paid what the new cart charges.
+fn no_costs(total: Str, summary: Str) -> Text {
+  "== Totals ==\n\n  new cart  {total}\n  history    0.00\n  ordinary   0.00\n  old cart  {total}\n"
+    + "  Overcharged 0.00 in 0 sessions, and undercharged 0.00 in 0 sessions.\n\n{summary}\n"
+}
+
+test "a small basket's history is found when one bundle holds another's goods" with scenarios {
+  shop = `{ "products": [{ "sku": "A", "price": 9.00 }, { "sku": "B", "price": 2.00 },`
+    + `{ "sku": "C", "price": 8.00 }], "bundles": [`
+    + `{ "name": "three", "priority": 3, "goods": { "C": 3 }, "price": 8.00 },`
+    + `{ "name": "all", "priority": 2, "goods": { "A": 1, "B": 1, "C": 1 }, "price": 15.00 },`
+    + `{ "name": "pair", "priority": 1, "goods": { "A": 1, "B": 1 }, "price": 3.00 }] }`
+  expected = no_costs("11.00", "1 session: agree 0, ordinary 0, history 1, both 0")
+  with_tool(() => {
+    write_file("shop", shop)
+    expect run_command("--costs shop -", input: "session ann\nadd 1 A\nadd 1 B\nadd 3 C\n")
+      == CommandResult { exit_code: 1, stdout: expected }
+  })
+}
+
+test "a small basket's history is found when bundles tie, or a bulk price changes a saving"
+    with scenarios {
+  shop = `{ "products": [{ "sku": "TEA", "price": 5.00 }, { "sku": "MUG", "price": 9.00 },`
+    + `{ "sku": "A", "price": 9.00 },`
+    + `{ "sku": "B", "price": 9.00, "bulk": [{ "at_least": 3, "price": 8.00 }] }], "bundles": [`
+    + `{ "name": "mugs", "priority": 3, "goods": { "MUG": 2 }, "price": 12.00 },`
+    + `{ "name": "teas", "priority": 2, "goods": { "TEA": 3 }, "price": 11.00 },`
+    + `{ "name": "cuppa", "priority": 1, "goods": { "MUG": 1, "TEA": 1 }, "price": 9.00 },`
+    + `{ "name": "three", "priority": 5, "goods": { "A": 3 }, "price": 24.00 },`
+    + `{ "name": "mixed", "priority": 4, "goods": { "A": 1, "B": 2 }, "price": 24.00 }] }`
+  input = "session bob\nadd 4 TEA\nadd 2 MUG\nsession cleo\nadd 3 A\nadd 3 B\n"
+    + "session dev\nadd 2 MUG\nadd 1 A\n"
+  expected = no_costs("97.00", "3 sessions: agree 1, ordinary 0, history 2, both 0")
+  with_tool(() => {
+    write_file("shop", shop)
+    expect run_command("--costs shop -", input: input)
+      == CommandResult { exit_code: 1, stdout: expected }
+  })
+}
+
+test "a small basket's history is found when a minimum is only passed before a bulk price"
+    with scenarios {
+  shop = `{ "products": [{ "sku": "TEA", "price": 10.00,`
+    + `"bulk": [{ "at_least": 5, "price": 7.00 }] }],`
+    + `"coupons": [{ "code": "FIVER", "off": { "amount": 5.00 }, "min_spend": 38.00 }] }`
+  input = "session eve\ncoupon FIVER\nadd 5 TEA\nsession fay\ncoupon FIVER\nadd 3 TEA\n"
+  expected = no_costs("65.00", "2 sessions: agree 1, ordinary 0, history 1, both 0")
+  with_tool(() => {
+    write_file("shop", shop)
+    expect run_command("--costs shop -", input: input)
+      == CommandResult { exit_code: 1, stdout: expected }
+  })
+}
+
+test "a small basket's mismatch isn't ordinary if some split avoids it" with scenarios {
+  shop = `{ "products": [{ "sku": "A", "price": 8.00, "bulk": [{ "at_least": 3, "price": 7.00 }] },`
+    + `{ "sku": "B", "price": 9.00, "bulk": [{ "at_least": 3, "price": 8.00 }] },`
+    + `{ "sku": "C", "price": 5.00 }], "bundles": [`
+    + `{ "name": "all", "priority": 3, "goods": { "A": 1, "B": 1, "C": 1 }, "price": 19.00 },`
+    + `{ "name": "pair", "priority": 2, "goods": { "C": 2 }, "price": 8.00 },`
+    + `{ "name": "four", "priority": 1, "goods": { "A": 1, "B": 3 }, "price": 31.00 }] }`
+  rows = """
+    1,gil,history,bundle,all,2.00,
+    1,gil,history,bundle,four,-1.00,
+    1,gil,history,bundle,pair,-2.00,
+
+    """
+  with_tool(() => {
+    write_file("shop", shop)
+    expect run_command("--costs-csv shop -", input: "session gil\nadd 2 C\nadd 3 B\nadd 1 A\n")
+      == CommandResult { exit_code: 1, stdout: csv_header + rows }
+  })
+}
+
+test "each way of adding up to six units and coupons counts once among the orders" with scenarios {
+  shop = `{ "products": [{ "sku": "PIN", "price": 1.03 }],`
+    + `"coupons": [{ "code": "TENOFF", "off": { "percent": 10 } }] }`
+  input = "session hal\nadd 2 PIN\ncoupon TENOFF\nsession ida\nadd 5 PIN\ncoupon TENOFF\n"
+    + "session jo\nadd 6 PIN\ncoupon TENOFF\n"
+  expected = """
+    == Ordinary mismatch ==
+
+    hal: 2 PIN, coupon TENOFF
+      old  1.86  TENOFF -0.20
+      new  1.85  TENOFF -0.21
+      The carts disagree from line 3 on: coupon TENOFF
+      Refilling changes the old deal in 0 of 5 orders tried.
+
+    ida: 5 PIN, coupon TENOFF
+      old  4.64  TENOFF -0.51
+      new  4.63  TENOFF -0.52
+      The carts disagree from line 6 on: coupon TENOFF
+      Refilling changes the old deal in 0 of 64 orders tried.
+
+    jo: 6 PIN, coupon TENOFF
+      old  5.57  TENOFF -0.61
+      new  5.56  TENOFF -0.62
+      The carts disagree from line 9 on: coupon TENOFF
+      Refilling changes the old deal in 0 of 2 orders tried.
+
+    3 sessions: agree 0, ordinary 3, history 0, both 0
+
+    """
+  with_tool(() => {
+    write_file("shop", shop)
+    expect run_command("shop -", input: input) == CommandResult { exit_code: 1, stdout: expected }
+  })
+}
