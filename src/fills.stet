@@ -35,10 +35,21 @@ pub spec fn fills(changes: [Change], basket: Basket) -> Bool {
     }
 }
 
+// The basket has six units and coupons at most. The changes add it in any order and any split, and
+// enter no coupon twice.
+pub spec fn is_way_to_fill_small(changes: [Change], basket: Basket) -> Bool {
+  basket.lines.sum(line => line.quantity) + basket.coupons.size <= 6
+    and fills(changes, basket)
+    and every at, change in changes { if change is :coupon(_) { not changes[..at].has(change) } }
+}
+
 // Those of whole lines come first, since those make the clearest witnesses.
 pub fn fills_to_try(shop: Shop, basket: Basket, receipt: Receipt) -> List<List<Change>> {
   claim every changes in result { fills(changes, basket) }
   claim any changes in result { changes.size == basket.entries() }
+  claim every changes: List<Change> {
+    if is_way_to_fill_small(changes, basket) { result.has(changes) }
+  }
 
   var tried = by_whole_lines(basket)
 

@@ -2,7 +2,7 @@
 import ./basket { Basket }
 import ./cart { Cart }
 import ./costs { Costs }
-import ./fills { fills, fills_to_try }
+import ./fills { fills, fills_to_try, is_way_to_fill_small }
 import ./legacy { Bill, Change, OldCart, Refusal, Store }
 import ./pricing { Receipt, price }
 import ./sessions { Session, Step }
@@ -65,6 +65,13 @@ pub fn replay(shop: Shop, store: Store, session: Session) -> Finding {
   claim if succeeds { refill returned _ }
   claim if succeeds {
     every refill(_, changes) returned _ { fills(changes, result.basket) }
+  }
+
+  // A small basket is filled again in every way.
+  claim if succeeds {
+    every changes: List<Change> {
+      if is_way_to_fill_small(changes, result.basket) { refill(_, changes) called }
+    }
   }
 
   // History is blamed exactly when one of those refills got another deal than the session did.

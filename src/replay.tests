@@ -1,5 +1,5 @@
 import random
-import ./helpers { Move, ShopSketch, WideMove, WideSketch, tea_shop }
+import ./helpers { Code, Few, Move, ShopSketch, Sku, WideMove, WideSketch, tea_shop }
 import ./orders { orders_to_try }
 import ./sessions { line_for, read_sessions }
 import ./shop { Amount, BulkPrice, Bundle, Coupon, Gift, Money, Product, Quantity }
@@ -205,7 +205,12 @@ fn check_verdict(shop: Shop, store: Store, session: Session, finding: Finding) {
   by_whole_lines = orders_to_try(entries.size).map(order => order.map(at => entries[at]))
   tried = fills_to_try(shop, finding.basket, finding.receipt)
   expect tried[..by_whole_lines.size] == by_whole_lines and Set.of(tried).size == tried.size
+  check_follows_from(store, tried, finding)
+}
 
+// The finding's counts, verdict and costs are those that these fills give.
+fn check_follows_from(store: Store, tried: [List<Change>], finding: Finding) {
+  old_bill = finding.old_bill
   var bills = List<Bill>()
   for changes in tried {
     cart = old_cart_after(store, changes)
@@ -270,6 +275,49 @@ test "every refill holds the basket, and the verdict follows from their deals" (
   store = Store.open(shop)
   session = session_of(shop, store, moves.map(move => move.change()))
   check_verdict(shop, store, session, replay(shop, store, session))
+}
+
+// Puts each unit and coupon at every place in turn, where a unit may also join its own product.
+fn ways_to_add(basket: Basket) -> List<List<Change>> {
+  singles = basket.lines.flat_map(line => List.filled(line.quantity, Change.add(line.sku, 1)))
+    + basket.coupons.map(code => Change.coupon(code))
+  var ways: List<List<Change>> = [[]]
+  for single in singles {
+    var longer = Set<List<Change>>()
+    for way in ways {
+      for at in 0..=way.size { longer.add(way[..at] + [single] + way[at..]) }
+      for at, change in way {
+        if change is :add(sku, units) and single == :add(sku, 1) {
+          longer.add(way[..at] + [Change.add(sku, units + 1)] + way[at + 1..])
+        }
+      }
+    }
+
+    ways = longer.keys()
+  }
+
+  ways
+}
+
+type Single = unit(Sku) | coupon(Code)
+
+test "a small basket's verdict and costs follow from every way of adding it, in any shop" (
+  sketch: ShopSketch,
+  bulk_from: [Few; 3],
+  singles: [Single; 6],
+  left_out: Few?,
+) {
+  var shop = sketch.shop()
+  for at, edit product in shop.products { product.bulk[0].at_least = bulk_from[at] + 1 }
+
+  changes = singles[(left_out else 0)..].map(single => match single {
+    :unit(sku) => Change.add(sku.name, 1)
+    :coupon(code) => Change.coupon(code.name)
+  })
+
+  store = Store.open(shop)
+  finding = replay(shop, store, session_of(shop, store, changes))
+  check_follows_from(store, ways_to_add(finding.basket), finding)
 }
 
 test "sampled orders give a true verdict and witness too" (
