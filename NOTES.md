@@ -16,6 +16,8 @@ None.
 9. Money is only put down to a cause that the session's verdict names.
 10. A new receipt never has two coupons from one group.
 11. My log gets the same answers however its lines end.
+12. If any way of adding a small basket gets another deal from the old cart, the verdict is
+    `history` or `both`. If any gets the new deal, it's `agree` or `history`.
 
 ## Other rules
 - All bundles come before all coupons, and priority orders each kind.
@@ -37,13 +39,24 @@ None.
 - A refill adds a bundle's first 99 sets one by one, and the rest at once. It's left out if it
   repeats another, or if part of a line misses its bulk price and takes the subtotal above that
   limit.
-- Refills needn't try every way to split the lines. These cases are known to be missed:
+- The refill that's shown is the first that gets another deal, or the first of those to get the new
+  deal if any does. Refills go in the order that README.md lists their kinds.
+- A larger basket's refills needn't try every way to split the lines. These cases are known to be
+  missed. Each example is `agree` if the basket also has two free samples, and so isn't small:
   - A coupon's minimum is passed only until a bulk price starts. With tea at 10.00, or 7.00 for
-    five, and a minimum of 38.00, the coupon and then five teas is `agree`. Four and then one keeps
-    it.
-  - A bundle holds a lower one's goods, or a bulk price changes what it saves. The orders that get
-    the new deal may then all go untried, so `history` is reported as `both`, or rarely as
-    `ordinary`.
+    five, and a minimum of 38.00, take the coupon and then five teas. Four and then one keeps it.
+  - One bundle holds another's goods. A costs 9.00, B 2.00 and C 8.00. The bundles, from the highest
+    priority, are 3 C for 8.00, A + B + C for 15.00, and A + B for 3.00. A, B and three C cost 20.00
+    more if one C comes first.
+  - Two mixes of bundles save the same. TEA costs 5.00 and MUG 9.00. The bundles are 2 MUG for
+    12.00, 3 TEA for 11.00, and MUG + TEA for 9.00. Four teas and two mugs cost 1.00 more if the
+    mugs come one by one.
+  - A bulk price changes what a bundle saves. A and B cost 9.00, and B is 8.00 for three. The
+    bundles are 3 A for 24.00, and A + 2 B for 24.00. Three of each cost 2.00 more if the B come
+    after the first A.
+- With a bundle that holds another's goods, or a bulk price that changes what one saves, the orders
+  that get a larger basket the new deal may all go untried. Then `history` is reported as `both`, or
+  rarely as `ordinary`.
 - A leftover gift is history, though it leaves the total alone.
 - Another shopper's session never changes my verdict. Only mine and its refills count.
 - A verdict is about checkout. A mismatch that heals before then only shows with `--details`.

@@ -19,7 +19,7 @@ That prints [examples/report.txt](examples/report.txt), which has entries like t
       new            36.00  tea-party -6.00
       old, refilled  36.00  tea-party -6.00
       The carts disagree from line 10 on: add 1 POT
-      Refilling changes the old deal in 4 of 7 orders tried, as in: add 1 MUG, add 1 POT, add 2 TEA
+      Refilling changes the old deal in 7 of 18 orders tried, as in: add 1 MUG, add 1 POT, add 2 TEA
 
 `--details` also shows both carts after every step, and the new receipt with each line's discount.
 `-` reads the sessions from standard input:
@@ -44,11 +44,20 @@ These refills are tried:
   it's a sample that has any three of them in every order, and the report says "sampled".
 - **As on the new receipt:** its bundles a set at a time, then the other goods, then its coupons.
 - **Each bundle first:** as many sets of it as the basket holds, one at a time, and then the rest.
+- **Every other way, for a small basket:** its units and coupons in any order and any split. A
+  basket is *small* if its units and coupons number six or fewer in all, not counting gifts. Two
+  teas and a coupon have five ways, and no small basket has more than 720.
 
-`history` and `both` come with a refill that you can replay. But a refill never removes anything,
-and not every way of splitting the lines is tried. So `agree` and `ordinary` can miss history, and
-`both` can miss an order that gets the new deal. [NOTES.md](NOTES.md) has the known cases. The
-report ends with the sessions that had one basket and got different deals, whatever their verdicts.
+Each way counts once among the "orders tried". One that would pass the limit on a subtotal is left
+out, and a refill never removes anything.
+
+`history` and `both` come with a refill that you can replay. But for a larger basket, not every way
+of splitting the lines is tried. So its `agree` or `ordinary` can miss history, and its `both` can
+miss an order that gets the new deal. `agree` is known to hide history when a coupon's minimum is
+only passed until a bulk price starts, when one bundle holds another's goods, when two mixes of
+bundles save the same, and when a bulk price changes what a bundle saves. [NOTES.md](NOTES.md) has
+examples. The report ends with the sessions that had one basket and got different deals, whatever
+their verdicts.
 
 Nearly all the time goes on refills: about 40 ms for a session of six lines and coupons, under 10 ms
 for five or for fifteen, and 7 s for 500.

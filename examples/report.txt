@@ -4,14 +4,14 @@ ann: 1 MUG, 1 POT, 2 TEA
   old            36.00  tea-party -6.00
   new            36.00  tea-party -6.00
   old, refilled  40.50  cuppa -1.50
-  Refilling changes the old deal in 3 of 7 orders tried, as in: add 1 MUG, add 2 TEA, add 1 POT
+  Refilling changes the old deal in 11 of 18 orders tried, as in: add 1 MUG, add 2 TEA, add 1 POT
 
 bob: 1 MUG, 1 POT, 2 TEA
   old            40.50  cuppa -1.50
   new            36.00  tea-party -6.00
   old, refilled  36.00  tea-party -6.00
   The carts disagree from line 10 on: add 1 POT
-  Refilling changes the old deal in 4 of 7 orders tried, as in: add 1 MUG, add 1 POT, add 2 TEA
+  Refilling changes the old deal in 7 of 18 orders tried, as in: add 1 MUG, add 1 POT, add 2 TEA
 
 cleo: 1 HONEY
   old            6.25  free SPOON
@@ -35,7 +35,7 @@ dev: 3 MUG, coupon FIVER
   old  27.00
   new  22.00  FIVER -5.00
   The carts disagree from line 20 on: coupon FIVER
-  Refilling changes the old deal in 0 of 2 orders tried.
+  Refilling changes the old deal in 0 of 12 orders tried.
 
 == Same basket, different deals from the old cart ==
 

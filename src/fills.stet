@@ -10,6 +10,9 @@ import ./shop { Bundle, Name, Quantity, Shop }
 // A quantity can be in the billions, so a bundle's sets can't always be added one by one.
 const most_batches = 100
 
+// The owner set this limit, within which a basket has 720 ways at most.
+const most_units_and_coupons_for_every_way = 6
+
 type Count = Int where it >= 0
 
 spec fn units_added(changes: [Change], sku: Name) -> Int {
@@ -40,7 +43,9 @@ pub spec fn fills(changes: [Change], basket: Basket) -> Bool {
 pub spec fn is_way_to_fill_small(changes: [Change], basket: Basket) -> Bool {
   basket.lines.sum(line => line.quantity) + basket.coupons.size <= 6
     and fills(changes, basket)
-    and every at, change in changes { if change is :coupon(_) { not changes[..at].has(change) } }
+    and every at, change in changes {
+      if change is :coupon(_) { not changes[..at].has(change) }
+    }
 }
 
 // Those of whole lines come first, since those make the clearest witnesses.
@@ -63,7 +68,42 @@ pub fn fills_to_try(shop: Shop, basket: Basket, receipt: Receipt) -> List<List<C
     if basket.holds(bundle.goods) { tried.push_unique(by_bundles(basket, [bundle], codes)) }
   }
 
+  // These come last, so that they're only the witness where no clearer one will do.
+  if is_small(basket) {
+    for changes in ways_to_finish([], basket) { tried.push_unique(changes) }
+  }
+
   tried
+}
+
+// Free goods can have more units in all than an Int holds.
+fn is_small(basket: Basket) -> Bool {
+  basket.lines.sum(line => i128(line.quantity)) + basket.coupons.size
+    <= most_units_and_coupons_for_every_way
+}
+
+// Every way of filling the basket that starts with the changes in `done`.
+fn ways_to_finish(done: [Change], basket: Basket) -> List<List<Change>> {
+  choices = next_changes(done, basket)
+  if choices.is_empty() { return [copy done] }
+  choices.flat_map(change => ways_to_finish(done + [change], basket))
+}
+
+// Any number of the units that a line still lacks, or a coupon that isn't entered yet.
+fn next_changes(done: [Change], basket: Basket) -> List<Change> {
+  adds = basket.lines.flat_map(
+    line => List.filled_by(units_lacking(line, done), at => Change.add(line.sku, at + 1))
+  )
+  adds + basket.coupons.map(code => Change.coupon(code)).filter(change => not done.has(change))
+}
+
+fn units_lacking(line: Line, done: [Change]) -> Size {
+  var lacking = Int(line.quantity)
+  for change in done {
+    if change is :add(sku, units) and sku == line.sku { lacking -= units }
+  }
+
+  lacking
 }
 
 fn by_whole_lines(basket: Basket) -> List<List<Change>> {

@@ -20,6 +20,11 @@ test "one fill takes the receipt's bundles a set at a time, and then each bundle
     ].map(goods => "{goods}, coupon TENOFF, coupon FIVER")
 }
 
+test "a small basket's other ways come after the bundles' fills, which are clearer witnesses" {
+  fills = further_fills([("MUG", 2), ("TEA", 2)])
+  expect fills[0] == "add 1 MUG, add 1 TEA, add 1 MUG, add 1 TEA" and fills.size == 12
+}
+
 test "a fill isn't tried twice" {
   expect further_fills([]).is_empty()
   expect further_fills([("HONEY", 9), ("MUG", 1), ("TEA", 1)], ["TENOFF"]).is_empty()

@@ -357,7 +357,7 @@ test "stacking a group is an ordinary mismatch, and the basket lists both codes"
       old  41.00  HELLO -2.00, WELCOME -5.00
       new  43.00  WELCOME -5.00
       The carts disagree from line 4 on: coupon WELCOME
-      Refilling changes the old deal in 0 of 6 orders tried.
+      Refilling changes the old deal in 0 of 18 orders tried.
 
     1 session: agree 0, ordinary 1, history 0, both 0
 

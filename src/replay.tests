@@ -49,7 +49,7 @@ test "rounding and the minimum spend are ordinary mismatches" {
 test "the order of arrival is history, for the lucky shopper too" {
   unlucky = replayed("add 1 MUG, add 2 TEA, add 1 POT")
   expect unlucky.verdict == :history and unlucky.witness?.bill.total == 36
-  expect (unlucky.orders_that_differ, unlucky.orders_tried) == (4, 7)
+  expect (unlucky.orders_that_differ, unlucky.orders_tried) == (7, 18)
 
   lucky = replayed("add 1 POT, add 2 TEA, add 1 MUG")
   expect lucky.verdict == :history and lucky.witness?.bill.total == 40.50
@@ -58,10 +58,11 @@ test "the order of arrival is history, for the lucky shopper too" {
 
 test "what a removal or a bulk price leaves behind is history" {
   (lines, counts) = each(
-    ("add 2 MUG, add 2 TEA, remove 1 TEA", (3, 3)),
-    ("add 4 MUG, coupon FIVER, remove 2 MUG", (2, 2)),
+    ("add 2 MUG, add 2 TEA, remove 1 TEA", (5, 5)),
+    ("add 4 MUG, coupon FIVER, remove 2 MUG", (5, 5)),
     ("add 2 HONEY, remove 1 HONEY", (1, 1)),
-    ("add 1 MUG, add 1 TEA, add 4 TEA", (2, 3)),  // The third refill is this very session.
+    ("add 1 MUG, add 1 TEA, add 4 TEA", (17, 64)),
+    ("add 1 MUG, add 1 TEA, add 5 TEA", (2, 3)),  // The third refill is this very session.
   )
   finding = replayed(lines)
   expect finding.verdict == :history
@@ -92,11 +93,15 @@ fn shop_with_pairs() -> Shop {
   shop
 }
 
+// The spoons make a basket too large to be refilled in every way, and are in no promotion.
+const spoons = ", add 7 SPOON"
+
 test "a mismatch isn't ordinary if picking up a bundle at a time avoids it" {
-  lucky = replayed("add 1 MUG, add 1 TEA, add 1 MUG, add 1 TEA", shop_with_pairs())
+  more = each("", spoons)
+  lucky = replayed("add 1 MUG, add 1 TEA, add 1 MUG, add 1 TEA{more}", shop_with_pairs())
   expect lucky.old_bill == lucky.new_bill
 
-  unlucky = replayed("add 2 MUG, add 2 TEA", shop_with_pairs())
+  unlucky = replayed("add 2 MUG, add 2 TEA{more}", shop_with_pairs())
   expect unlucky.verdict == :history and unlucky.witness?.bill == lucky.old_bill
 }
 
@@ -104,7 +109,7 @@ test "a bundle isn't lost to a lower one inside it, however the shop lists its g
   var shop = shop_with_pairs()
   goods: List<(Name, Quantity)> = [("MUG", 2), ("TEA", 1)]
   shop.bundles[1].goods = Map.of_pairs(each(goods, goods.reversed()))
-  finding = replayed("add 4 MUG, add 2 TEA", shop)
+  finding = replayed("add 4 MUG, add 2 TEA" + each("", spoons), shop)
   expect finding.verdict == :history and finding.witness?.bill == finding.new_bill
 }
 
@@ -123,17 +128,19 @@ test "a large basket's mismatch isn't ordinary if another order of its coupons a
 test "a shopper was lucky if a lower bundle could have taken the units first" {
   var shop = shop_with_pairs()
   shop.bundles[1].priority = -1
-  unlucky = replayed("add 1 MUG, add 1 TEA, add 1 MUG, add 1 TEA", shop)
+  more = each("", spoons)
+  unlucky = replayed("add 1 MUG, add 1 TEA, add 1 MUG, add 1 TEA{more}", shop)
   expect unlucky.old_bill.total != unlucky.new_bill.total
 
-  lucky = replayed("add 2 MUG, add 2 TEA", shop)
+  lucky = replayed("add 2 MUG, add 2 TEA{more}", shop)
   expect lucky.verdict == :history and lucky.witness?.bill == unlucky.old_bill
 }
 
 test "a shopper was lucky if a bundle could have attached before a bulk price" {
-  finding = replayed("add 1 MUG, add 5 TEA")
-  expect finding.old_bill == finding.new_bill and finding.old_bill.total == 28
-  expect finding.verdict == :history and finding.witness?.bill.total == 27.50
+  (teas, total): (Int, Money) = each((5, 28), (6, 32))
+  finding = replayed("add 1 MUG, add {teas} TEA")
+  expect finding.old_bill == finding.new_bill and finding.old_bill.total == total
+  expect finding.verdict == :history and finding.witness?.bill.total == total - 0.50
 }
 
 expect replayed("add 1 TEA, remove 2 TEA") fails RefusedStep {
@@ -459,6 +466,14 @@ test "a refill is left out if part of a line costs more than a cart can count" {
   shop.products[0].price = Money.units(Int.max_value() - 900)
   finding = replayed("add 5 TEA, add 2 MUG", shop)
   expect finding.verdict == :history and finding.orders_tried == 2
+
+  // Of this small basket's 64 ways, five never hold two, three or four teas.
+  expect replayed("add 5 TEA, add 1 MUG", shop).orders_tried == 5
+}
+
+test "a basket isn't small if it has more free units than an Int holds" {
+  shop = Shop { products: [Product { sku: "A", price: 0 }, Product { sku: "B", price: 0 }] }
+  expect replayed("add {Int.max_value()} A, add {Int.max_value()} B", shop).orders_tried == 2
 }
 
 test "the largest subtotal is priced to the cent" {
