@@ -1,6 +1,7 @@
 // These tests run the real main, and the real Python, on a simulated machine.
 import server/scenarios { CommandResult, run_command, write_file }
 import ./helpers { example_shop }
+import ./shop { Money }
 
 const example_sessions: [u8] = embed "../examples/sessions.txt"
 const example_costs: [u8] = embed "../examples/costs.txt"
@@ -700,5 +701,49 @@ test "each way of adding up to six units and coupons counts once among the order
   with_tool(() => {
     write_file("shop", shop)
     expect run_command("shop -", input: input) == CommandResult { exit_code: 1, stdout: expected }
+  })
+}
+
+test "--costs says what the order of a meal deal's goods cost" with scenarios {
+  var products = List<Text>(), bundles = List<Text>(), office = "session office\n"
+  for (course, cents) in [("MAIN", 300), ("SNACK", 100), ("DRINK", 100)] {
+    for n in 0..3 {
+      price = Money.units(cents + 50 * n)
+      products.push("\{ \"sku\": \"{course}{n}\", \"price\": {price} }")
+      office += "add 1 {course}{n}\n"
+    }
+  }
+
+  for n in 0..27 {
+    meal = ["MAIN{n / 9}", "SNACK{n / 3 % 3}", "DRINK{n % 3}"]
+    goods = meal.map(sku => "\"{sku}\": 1").join(", ")
+    bundles.push("\{ \"name\": \"{meal.join("-")}\", \"goods\": \{ {goods} }, \"price\": 5 }")
+  }
+
+  shop = "\{ \"products\": [{products.join(", ")}], \"bundles\": [{bundles.join(", ")}] }"
+  input =
+    office + "session lee\nadd 1 MAIN2\nadd 1 SNACK2\nadd 1 DRINK2\nadd 1 MAIN1\nadd 1 SNACK1\n"
+  expected = """
+    == Cost of history ==
+
+      promotion                   sessions  too little  too much  worst
+      bundle MAIN2-SNACK2-DRINK2         1        0.00      3.00  lee (line 11)
+      bundle MAIN1-SNACK1-DRINK2         1        2.00      0.00  lee (line 11)
+
+    == Totals ==
+
+      new cart  26.00
+      history   -1.00
+      ordinary   0.00
+      old cart  25.00
+      Overcharged 0.00 in 0 sessions, and undercharged 1.00 in 1 session.
+
+    2 sessions: agree 1, ordinary 0, history 1, both 0
+
+    """
+  with_tool(() => {
+    write_file("shop", shop)
+    expect run_command("--costs shop -", input: input)
+      == CommandResult { exit_code: 1, stdout: expected }
   })
 }
