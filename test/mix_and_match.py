@@ -2,9 +2,11 @@
 """Times the built program, $PROGRAM, in shops whose one offer is written as thousands of bundles."""
 import itertools
 import json
+import math
 import os
 import random
 import subprocess
+import time
 
 
 def write_shop(prices, bundles):
@@ -49,4 +51,38 @@ def meal_deal():
     assert summary(day, 60) == "2,000 sessions: agree 2000, ordinary 0, history 0, both 0"
 
 
+def seconds_without_bundles(steps):
+    """How long this machine takes for that many steps of refills, in a shop with no promotions."""
+    skus = [f"P{n}" for n in range(math.isqrt(steps // 2))]  # Each line adds two sampled orders.
+    write_shop(dict.fromkeys(skus, 2), [])
+    start = time.monotonic()
+    summary(session(skus), None)
+    return time.monotonic() - start
+
+
+def any_offer(name, choices, rng):
+    """A step of a refill costs about the same however many bundles a product is in.
+
+    Each bundle gets a refill, with a step for each line. Those take two or three times as long as
+    with no bundles, and dozens of times if each step or refill goes through all of the others.
+    """
+    choices = list(choices)
+    skus = sorted({sku for choice in choices for sku in choice})
+    limit = 10 * seconds_without_bundles(len(choices) * len(skus))
+
+    # The first shop's bundles all save the same. In the second, about half save nothing.
+    size = len(choices[0])
+    for prices in [dict.fromkeys(skus, 3), {sku: rng.choice([1, 2, 3]) for sku in skus}]:
+        bundles = offer(choices, 2 * size)
+        for bundle in bundles:
+            bundle["priority"] = rng.randrange(3)
+        write_shop(prices, bundles)
+        print(name, "within", round(limit), "s", flush=True)
+        assert summary(session(rng.sample(skus, len(skus))), limit).startswith("1 session:")
+
+
 meal_deal()
+rng = random.Random(2)
+any_offer("one of each of four aisles", itertools.product(*aisles(4, 7)), rng)
+any_offer("any three", itertools.combinations(*aisles(1, 28), 3), rng)
+any_offer("any four, even alike", itertools.combinations_with_replacement(*aisles(1, 16), 4), rng)
