@@ -1,5 +1,5 @@
-import ./helpers { tea_shop }
-import ./shop { BulkPrice, Money, Product }
+import ./helpers { Cents, Few, Move, ShopSketch, Sku, tea_shop }
+import ./shop { BulkPrice, Bundle, Goods, Money, Product }
 
 fn open_store() -> Store {
   Store.open(Shop {
@@ -160,4 +160,71 @@ test "the old cart drops half a cent, and wants more than the minimum" {
 test "a coupon has to exist to be entered, and be entered to be dropped" {
   expect old_bill([:coupon("FREE")]) fails :unknown_coupon
   expect old_bill([:drop("FIVER")]) fails :not_entered
+}
+
+// The old cart's bundles, faults and all. It goes through every bundle whenever a product arrives.
+type PlainBundles { bundled: Map<Name, Int> = Map(), attached: List<Attached> = [] }
+data Attached { bundle: Bundle, times: Int, saving: Money }
+
+fn line_of(lines: [Line], sku: Str) -> Line? { lines.first_where(line => line.sku == sku) }
+
+fn PlainBundles.after_add(edit self, shop: Shop, lines: [Line], added: Name) {
+  for bundle in shop.bundles.sorted_by(bundle => (-bundle.priority, bundle.name[..])) {
+    sets = bundle.goods.map(
+      (sku, n) => ((line_of(lines, sku)?.quantity else 0) - (@bundled.get(sku) else 0)) / n
+    )
+    times = sets.min() else panic("a bundle has goods")
+    saving = lines.sum(line => line.unit_price * (bundle.goods.get(line.sku) else 0)) - bundle.price
+    if not bundle.goods.has(added) or times == 0 or saving <= 0 { continue }
+
+    @attached.push(Attached { bundle, times, saving: saving * times })
+    for sku, n in bundle.goods { @bundled.get_or_insert(sku, 0) += n * times }
+  }
+}
+
+fn PlainBundles.after_remove(edit self, lines: [Line], removed: Name) {
+  left = line_of(lines, removed)?.quantity else 0
+  @bundled[removed] = min(@bundled.get(removed) else 0, left)
+  if left > 0 { return }
+
+  for each in @attached.filter(each => each.bundle.goods.has(removed)) {
+    for sku, n in each.bundle.goods { @bundled[sku] = max(@bundled[sku] - n * each.times, 0) }
+  }
+
+  @attached.retain(each => not each.bundle.goods.has(removed))
+}
+
+fn PlainBundles.discounts(self, lines: [Line]) -> List<Discount> {
+  var savings = Map<Name, Money>()
+  for each in @attached { savings.get_or_insert(each.bundle.name, 0) += each.saving }
+
+  var to_pay: Money = lines.sum(line => line.cost()), discounts = List<Discount>()
+  for name, saving in savings {
+    amount = min(saving, to_pay)
+    if amount > 0 { discounts.push(Discount { kind: :bundle, name, amount }) }
+    to_pay -= amount
+  }
+
+  discounts
+}
+
+test "the old cart attaches the bundles that it would by looking at each in turn" (
+  sketch: ShopSketch,
+  offers: [(Few, [(Sku, Few); 3], Cents); 12],
+  moves: [Move; 24],
+) {
+  var shop = Shop { products: sketch.shop().products }
+  for at, (priority, wanted, cents) in offers {
+    goods: Goods = Map.of(wanted, ((sku, n)) => (Text(sku.name), n))
+    shop.bundles.push(Bundle { name: "b{at}", priority, goods, price: Money.units(cents) })
+  }
+
+  var cart = Store.open(shop).empty_cart(), plain = PlainBundles {}
+  for move in moves {
+    cart.apply(move.change()) catch _ { continue }
+    lines = cart.held_lines()
+    if move is :add(sku, _) { plain.after_add(shop, lines, sku.name) }
+    if move is :remove(sku, _) { plain.after_remove(lines, sku.name) }
+    expect cart.bill().discounts == plain.discounts(lines)
+  }
 }
