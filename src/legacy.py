@@ -57,6 +57,7 @@ class Store:
     def __init__(self, shop):
         self.catalog = items.Catalog(map(to_product, shop.products))
         self.promotions = cart.Promotions(
+            self.catalog,
             map(to_bundle, shop.bundles),
             map(to_coupon, shop.coupons),
             [cart.Gift(gift.sku, gift.purchase) for gift in shop.gifts],

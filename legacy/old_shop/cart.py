@@ -5,6 +5,7 @@ bill depend on how the cart was filled, and ORDINARY each one that's the same fo
 """
 from collections import Counter, defaultdict
 from dataclasses import dataclass
+from functools import cached_property
 
 from .items import Items
 
@@ -39,16 +40,51 @@ class Gift:
     purchase: dict  # quantities by SKU
 
 
+class Rivals:
+    """The bundles that one product is in, in the order that they're offered its units.
+
+    A mix-and-match offer puts a product in hundreds of them, so they're ruled out many at a time.
+    A set of them is an int, with a bit for each position in `bundles`.
+    """
+
+    def __init__(self):
+        self.bundles = []
+
+    @cached_property
+    def _needs(self):
+        """Each (SKU, quantity) that's asked for, with the set of bundles that ask for it."""
+        asking = defaultdict(int)
+        for at, bundle in enumerate(self.bundles):
+            for need in bundle.goods.items():
+                asking[need] |= 1 << at
+        return [(sku, n, bundles) for (sku, n), bundles in asking.items()]
+
+    def complete(self, lines, bundled):
+        """Yields the bundles whose goods are all free at the start."""
+        short = 0
+        for sku, n, bundles in self._needs:
+            if sku not in lines or lines[sku].quantity - bundled.get(sku, 0) < n:
+                short |= bundles
+        left = (1 << len(self.bundles)) - 1 - short
+        while left:
+            first = left & -left
+            left -= first
+            yield self.bundles[first.bit_length() - 1]
+
+
 class Promotions:
     """A shop's promotions, by the SKU or code that sets them off."""
 
-    def __init__(self, bundles, coupons, gifts):
+    def __init__(self, catalog, bundles, coupons, gifts):
         self.coupons = {coupon.code: coupon for coupon in coupons}
-        self.bundles = defaultdict(list)
+        self.bundles = defaultdict(Rivals)
         self.gifts = defaultdict(list)
         for bundle in sorted(bundles, key=lambda bundle: (-bundle.priority, bundle.name)):
+            # Bulk prices only lower what its goods cost, so this one could never attach.
+            if sum(catalog.find(sku).price * n for sku, n in bundle.goods.items()) <= bundle.price:
+                continue
             for sku in bundle.goods:
-                self.bundles[sku].append(bundle)
+                self.bundles[sku].bundles.append(bundle)
         for gift in gifts:
             for sku in gift.purchase:
                 self.gifts[sku].append(gift)
@@ -118,7 +154,7 @@ class Cart:
     def _attach_bundles(self, sku):
         # HISTORY: the first bundle to be complete keeps its units, even if a better one could use
         # them later, and keeps its saving, even if a bulk price starts or stops.
-        for bundle in self.promotions.bundles[sku]:
+        for bundle in self.promotions.bundles[sku].complete(self.items.lines, self.bundled):
             goods = bundle.goods.items()
             times = min((self.items.quantity(each) - self.bundled[each]) // n for each, n in goods)
             if times == 0:
@@ -128,6 +164,8 @@ class Cart:
                 self.bundles.append((bundle, times, saving * times))
                 for each, n in goods:
                     self.bundled[each] += n * times
+                if self.bundled[sku] == self.items.quantity(sku):
+                    break  # Each of the others needs a unit of it too.
 
     def _detach_bundles(self, sku):
         # HISTORY: the units that this frees aren't offered to other bundles.
