@@ -56,24 +56,24 @@ pub fn fills_to_try(shop: Shop, basket: Basket, receipt: Receipt) -> List<List<C
     if is_way_to_fill_small(changes, basket) { result.has(changes) }
   }
 
-  var tried = by_whole_lines(basket)
+  var tried = Set.of(by_whole_lines(basket))
 
   // Chance seldom finds the order that gets the new deal, so one fill follows the new receipt.
   used = receipt.coupons.map(use => use.coupon.code)
   codes = basket.coupons.sorted_by(code => used.find(code) else used.size)
-  tried.push_unique(by_bundles(basket, receipt.bundles.map(use => use.bundle), codes))
+  tried.add(by_bundles(basket, receipt.bundles.map(use => use.bundle), codes))
 
   // A whole line can set off one bundle before its rival is complete, or start a bulk price.
   for bundle in shop.bundles {
-    if basket.holds(bundle.goods) { tried.push_unique(by_bundles(basket, [bundle], codes)) }
+    if basket.holds(bundle.goods) { tried.add(by_bundles(basket, [bundle], codes)) }
   }
 
   // These come last, so that they're only the witness where no clearer one will do.
   if is_small(basket) {
-    for changes in ways_to_finish([], basket) { tried.push_unique(changes) }
+    for changes in ways_to_finish([], basket) { tried.add(changes) }
   }
 
-  tried
+  tried.keys()
 }
 
 // Free goods can have more units in all than an Int holds.
