@@ -5,7 +5,8 @@ bill depend on how the cart was filled, and ORDINARY each one that's the same fo
 """
 from collections import Counter, defaultdict
 from dataclasses import dataclass
-from functools import cached_property
+from functools import cached_property, reduce
+from operator import and_
 
 from .items import Items
 
@@ -43,29 +44,39 @@ class Gift:
 class Rivals:
     """The bundles that one product is in, in the order that they're offered its units.
 
-    A mix-and-match offer puts a product in hundreds of them, so they're ruled out many at a time.
-    A set of them is an int, with a bit for each position in `bundles`.
+    A mix-and-match offer puts a product in hundreds of them, so they're looked up many at a time,
+    by the goods that a cart has free. A set of them is an int, with a bit for each in `bundles`.
     """
 
     def __init__(self):
         self.bundles = []
 
     @cached_property
-    def _needs(self):
-        """Each (SKU, quantity) that's asked for, with the set of bundles that ask for it."""
-        asking = defaultdict(int)
+    def _asking(self):
+        """For each SKU, the set of bundles that ask for it, by (place in their goods, quantity)."""
+        asking = defaultdict(Counter)
         for at, bundle in enumerate(self.bundles):
-            for need in bundle.goods.items():
-                asking[need] |= 1 << at
-        return [(sku, n, bundles) for (sku, n), bundles in asking.items()]
+            for place, (sku, n) in enumerate(bundle.goods.items()):
+                asking[sku][place, n] |= 1 << at
+        return asking
 
-    def complete(self, lines, bundled):
-        """Yields the bundles whose goods are all free at the start."""
-        short = 0
-        for sku, n, bundles in self._needs:
-            if sku not in lines or lines[sku].quantity - bundled.get(sku, 0) < n:
-                short |= bundles
-        left = (1 << len(self.bundles)) - 1 - short
+    @cached_property
+    def _too_short(self):
+        """For each place, the set of bundles whose goods end before it."""
+        sizes = [len(bundle.goods) for bundle in self.bundles]
+        return [
+            sum(1 << at for at, size in enumerate(sizes) if size <= place)
+            for place in range(max(sizes))
+        ]
+
+    def complete(self, free):
+        """Yields the bundles whose goods are all in `free`, as that is at the start."""
+        met = self._too_short.copy()  # for each place, the bundles that lack nothing there
+        for sku in self._asking.keys() & free.keys():
+            for (place, n), bundles in self._asking[sku].items():
+                if n <= free[sku]:
+                    met[place] |= bundles
+        left = reduce(and_, met)
         while left:
             first = left & -left
             left -= first
@@ -95,13 +106,14 @@ class Cart:
         self.items = Items(catalog)
         self.promotions = promotions
         self.bundles = []  # of (bundle, times, saving)
-        self.bundled = Counter()  # units that are spoken for, by SKU
+        self.free = {}  # units that aren't spoken for, by SKU, if there are any
         self.waiting_coupons = {}  # by code
         self.coupons = {}  # by code, in the order that they attached
         self.gifts = {}  # for each gift, the SKU whose arrival earned it
 
     def add(self, sku, quantity):
         sku = self.items.add(sku, quantity)
+        self._change_free(sku, quantity)
         self._attach_bundles(sku)
         self._attach_coupons()
         self._attach_gifts(sku)
@@ -111,7 +123,7 @@ class Cart:
         left = self.items.quantity(sku)
         # HISTORY: nothing is detached while any of the product is left, so one unit can go on
         # counting toward several bundles. And coupons aren't looked at again at all.
-        self.bundled[sku] = min(self.bundled[sku], left)
+        self._change_free(sku, -quantity)
         if left == 0:
             self._detach_bundles(sku)
             # HISTORY: a gift only leaves with the product that arrived last.
@@ -151,20 +163,28 @@ class Cart:
             take_off(Coupon, coupon.code, coupon.amount + total * coupon.percent // 100)
         return total, discounts
 
+    def _change_free(self, sku, difference):
+        # After a removal, bundles can count more units than the line has.
+        units = min(self.free.pop(sku, 0) + difference, self.items.quantity(sku))
+        if units > 0:
+            self.free[sku] = units
+
     def _attach_bundles(self, sku):
         # HISTORY: the first bundle to be complete keeps its units, even if a better one could use
         # them later, and keeps its saving, even if a bulk price starts or stops.
-        for bundle in self.promotions.bundles[sku].complete(self.items.lines, self.bundled):
+        if sku not in self.promotions.bundles:
+            return
+        for bundle in self.promotions.bundles[sku].complete(self.free):
             goods = bundle.goods.items()
-            times = min((self.items.quantity(each) - self.bundled[each]) // n for each, n in goods)
+            times = min(self.free.get(each, 0) // n for each, n in goods)
             if times == 0:
                 continue
             saving = sum(self.items.lines[each].unit_price * n for each, n in goods) - bundle.price
             if saving > 0:
                 self.bundles.append((bundle, times, saving * times))
                 for each, n in goods:
-                    self.bundled[each] += n * times
-                if self.bundled[sku] == self.items.quantity(sku):
+                    self._change_free(each, -n * times)
+                if sku not in self.free:
                     break  # Each of the others needs a unit of it too.
 
     def _detach_bundles(self, sku):
@@ -175,7 +195,7 @@ class Cart:
                 kept.append((bundle, times, saving))
                 continue
             for each, n in bundle.goods.items():
-                self.bundled[each] = max(self.bundled[each] - n * times, 0)
+                self._change_free(each, n * times)
         self.bundles = kept
 
     def _attach_coupons(self):
