@@ -106,6 +106,10 @@ class OldCart:
             case Change.drop(code):
                 refusing(self.cart.drop_coupon, code)
 
+    def apply_all(self, changes):
+        for change in changes:
+            self.apply(change)
+
     def bill(self):
         total, discounts = self.cart.bill()
         return Bill(

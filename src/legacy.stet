@@ -41,6 +41,10 @@ pub port Legacy {
   Items.lines(self) readonly -> List<Line>
 
   OldCart.apply(edit self, change: Change) fails Refusal
+
+  // Applies each in turn, up to the first that's refused. It saves a call for each change.
+  OldCart.apply_all(edit self, changes: [Change]) fails Refusal
+
   OldCart.bill(self) readonly -> Bill
   OldCart.held_lines(self) readonly -> List<Line>
 

@@ -38,9 +38,7 @@ pub fn replay(shop: Shop, store: Store, session: Session) -> Finding {
   claim before Cart.apply(_, change) { session.steps.get(Cart.apply.calls.size)?.change == change }
   claim if succeeds { Cart.apply.calls.size == session.steps.size }
   claim before OldCart.apply(_, change) {
-    if OldCart.apply.calls.size < session.steps.size {
-      session.steps[OldCart.apply.calls.size].change == change
-    }
+    session.steps.get(OldCart.apply.calls.size)?.change == change
   }
 
   claim before refill_each { OldCart.apply.calls.size == session.steps.size }
@@ -166,14 +164,12 @@ fn refill_each(store: Store, basket: Basket, fills_tried: [List<Change>]) -> Lis
 fn refill(store: Store, changes: [Change]) -> Bill {
   // One empty old cart takes just these changes, in this order, and is then asked for its bill.
   claim Store.empty_cart.calls.size == 1
-  claim before OldCart.bill { OldCart.apply.calls.size == changes.size }
-  claim if succeeds {
-    OldCart.apply.calls.map(call => call.args.change) == changes
-      and last OldCart.bill returned result
-  }
+  claim OldCart.apply never called and OldCart.apply_all.calls.size == 1
+  claim before OldCart.bill { OldCart.apply_all(changes: changes) returned _ }
+  claim if succeeds { last OldCart.bill returned result }
 
   var cart = store.empty_cart()
-  for change in changes { cart.apply(change) }
+  cart.apply_all(changes)
   cart.bill()
 }
 
