@@ -56,24 +56,30 @@ pub fn fills_to_try(shop: Shop, basket: Basket, receipt: Receipt) -> List<List<C
     if is_way_to_fill_small(changes, basket) { result.has(changes) }
   }
 
-  var tried = Set.of(by_whole_lines(basket))
+  var tried = by_whole_lines(basket)
 
   // Chance seldom finds the order that gets the new deal, so one fill follows the new receipt.
   used = receipt.coupons.map(use => use.coupon.code)
   codes = basket.coupons.sorted_by(code => used.find(code) else used.size)
-  tried.add(by_bundles(basket, receipt.bundles.map(use => use.bundle), codes))
+  tried.push(by_bundles(basket, receipt.bundles.map(use => use.bundle), codes))
 
   // A whole line can set off one bundle before its rival is complete, or start a bulk price.
   for bundle in shop.bundles {
-    if basket.holds(bundle.goods) { tried.add(by_bundles(basket, [bundle], codes)) }
+    if basket.holds(bundle.goods) { tried.push(by_bundles(basket, [bundle], codes)) }
   }
 
   // These come last, so that they're only the witness where no clearer one will do.
-  if is_small(basket) {
-    for changes in ways_to_finish([], basket) { tried.add(changes) }
-  }
+  if is_small(basket) { tried.append(ways_to_finish([], basket)) }
 
-  tried.keys()
+  without_repeats(tried)
+}
+
+// Keeps the first of each.
+fn without_repeats(tried: [List<Change>]) -> List<List<Change>> {
+  claim every changes in result { tried.has(changes) }
+  claim every changes in tried { result.has(changes) }
+
+  Set.of(tried).keys()
 }
 
 // Free goods can have more units in all than an Int holds.
@@ -82,22 +88,103 @@ fn is_small(basket: Basket) -> Bool {
     <= most_units_and_coupons_for_every_way
 }
 
-// Every way of filling the basket that starts with the changes in `done`.
-fn ways_to_finish(done: [Change], basket: Basket) -> List<List<Change>> {
-  choices = next_changes(done, basket)
-  if choices.is_empty() { return [copy done] }
-  choices.flat_map(change => ways_to_finish(done + [change], basket))
+// The changes add and enter nothing that the basket doesn't have, though they may lack some of it.
+spec fn fills_part(changes: [Change], basket: Basket) -> Bool {
+  (every line in basket.lines { units_added(changes, line.sku) <= line.quantity })
+    and every change in changes {
+      match change {
+        :add(sku, _) => any line in basket.lines { line.sku == sku }
+        :coupon(code) => basket.coupons.has(code)
+        else => false
+      }
+    }
 }
 
-// Any number of the units that a line still lacks, or a coupon that isn't entered yet.
+// Every way of filling the basket that starts with the changes in `done`.
+fn ways_to_finish(done: [Change], basket: Basket) -> List<List<Change>> {
+  proved require fills_part(done, basket)
+  claim every changes in result { fills(changes, basket) }
+  claim every changes: List<Change> {
+    if is_way_to_fill_small(changes, basket) and changes.starts_with(done) { result.has(changes) }
+  }
+
+  choices = next_changes(done, basket)
+  prove every changes: List<Change> {
+    if is_way_to_fill_small(changes, basket)
+        and changes.starts_with(done)
+        and changes.size > done.size {
+      choices.has(changes[done.size])
+    }
+  } by {
+    a_way_can_go_on(changes, done, basket)
+  }
+
+  if choices.is_empty() {
+    proof nothing_left_fills(done, basket)
+    return [copy done]
+  }
+
+  var ways = List<List<Change>>()
+  for at, change in choices {
+    invariant every changes in ways { fills(changes, basket) }
+    invariant every changes: List<Change> {
+      if is_way_to_fill_small(changes, basket)
+          and changes.starts_with(done)
+          and changes.get(done.size) is some(next)
+          and choices[..at].has(next) {
+        ways.has(changes)
+      }
+    }
+
+    proof stays_part(change, done, basket)
+    ways.append(ways_to_finish(done + [change], basket))
+  }
+
+  ways
+}
+
+// The change adds units that a line still lacks, or enters a coupon that isn't entered yet.
+spec fn can_follow(change: Change, done: [Change], basket: Basket) -> Bool {
+  match change {
+    :add(sku, units) => any line in basket.lines {
+      line.sku == sku and units_added(done, sku) + units <= line.quantity
+    }
+    :coupon(code) => basket.coupons.has(code) and not done.has(change)
+    else => false
+  }
+}
+
 fn next_changes(done: [Change], basket: Basket) -> List<Change> {
-  adds = basket.lines.flat_map(
-    line => List.filled_by(units_lacking(line, done), at => Change.add(line.sku, at + 1))
-  )
-  adds + basket.coupons.map(code => Change.coupon(code)).filter(change => not done.has(change))
+  claim every change: Change { result.has(change) == can_follow(change, done, basket) }
+
+  var choices = List<Change>()
+  for at, line in basket.lines {
+    invariant every change: Change {
+      choices.has(change)
+        == (change is :add(sku, units) and any seen in basket.lines[..at] {
+          seen.sku == sku and units_added(done, sku) + units <= seen.quantity
+        })
+    }
+
+    choices.append(adds_up_to(units_lacking(line, done), line.sku))
+  }
+
+  choices + basket.coupons.map(code => Change.coupon(code)).filter(change => not done.has(change))
+}
+
+fn adds_up_to(most: Size, sku: Name) -> List<Change> {
+  claim every change: Change {
+    result.has(change) == (change is :add(added, units) and added == sku and units <= most)
+  }
+
+  adds = List.filled_by(most, at => Change.add(sku, at + 1))
+  prove every units in 1..=most { adds[units - 1] == :add(sku, units) }
+  adds
 }
 
 fn units_lacking(line: Line, done: [Change]) -> Size {
+  claim result == line.quantity - units_added(done, line.sku)
+
   var lacking = Int(line.quantity)
   for change in done {
     if change is :add(sku, units) and sku == line.sku { lacking -= units }
