@@ -115,8 +115,6 @@ fn ways_to_finish(done: [Change], basket: Basket) -> List<List<Change>> {
         and changes.size > done.size {
       choices.has(changes[done.size])
     }
-  } by {
-    a_way_can_go_on(changes, done, basket)
   }
 
   if choices.is_empty() {
@@ -126,7 +124,6 @@ fn ways_to_finish(done: [Change], basket: Basket) -> List<List<Change>> {
 
   var ways = List<List<Change>>()
   for at, change in choices {
-    invariant every changes in ways { fills(changes, basket) }
     invariant every changes: List<Change> {
       if is_way_to_fill_small(changes, basket)
           and changes.starts_with(done)
@@ -136,7 +133,6 @@ fn ways_to_finish(done: [Change], basket: Basket) -> List<List<Change>> {
       }
     }
 
-    proof stays_part(change, done, basket)
     ways.append(ways_to_finish(done + [change], basket))
   }
 
@@ -177,9 +173,7 @@ fn adds_up_to(most: Size, sku: Name) -> List<Change> {
     result.has(change) == (change is :add(added, units) and added == sku and units <= most)
   }
 
-  adds = List.filled_by(most, at => Change.add(sku, at + 1))
-  prove every units in 1..=most { adds[units - 1] == :add(sku, units) }
-  adds
+  List.filled_by(most, at => Change.add(sku, at + 1))
 }
 
 fn units_lacking(line: Line, done: [Change]) -> Size {

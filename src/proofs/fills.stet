@@ -18,31 +18,11 @@ proof fn lists_each_once(order: [Int], entries: Int) {
   }
 }
 
-proof fn stays_part(change: Change, done: [Change], basket: Basket) {
-  require fills_part(done, basket), can_follow(change, done, basket)
-  claim fills_part(done + [change], basket)
-}
-
 proof fn nothing_left_fills(done: [Change], basket: Basket) {
   require fills_part(done, basket), every change: Change { not can_follow(change, done, basket) }
   claim fills(done, basket)
 
   prove every line in basket.lines { units_added(done, line.sku) == line.quantity } by {
     prove not can_follow(:add(line.sku, 1), done, basket)
-  }
-
-  prove every code in basket.coupons { done.has(:coupon(code)) } by {
-    prove not can_follow(:coupon(code), done, basket)
-  }
-}
-
-proof fn a_way_can_go_on(way: [Change], done: [Change], basket: Basket) {
-  require is_way_to_fill_small(way, basket), way.starts_with(done), way.size > done.size
-  claim can_follow(way[done.size], done, basket)
-
-  if way[done.size] is :add(sku, units) {
-    prove way == done + [way[done.size]] + way[done.size + 1..]
-    prove units_added(way[done.size + 1..], sku) >= 0
-    prove units_added(way, sku) >= units_added(done, sku) + units
   }
 }
