@@ -74,12 +74,14 @@ pub fn fills_to_try(shop: Shop, basket: Basket, receipt: Receipt) -> List<List<C
   without_repeats(tried)
 }
 
-// Keeps the first of each.
-fn without_repeats(tried: [List<Change>]) -> List<List<Change>> {
-  claim every changes in result { tried.has(changes) }
-  claim every changes in tried { result.has(changes) }
+// Keeps the first of each. A wide basket's fills are large, so each is freed once it's in the set.
+fn without_repeats(take tried: List<List<Change>>) -> List<List<Change>> {
+  claim every changes in result { (old tried).has(changes) }
+  claim every changes in old tried { result.has(changes) }
 
-  Set.of(tried).keys()
+  var seen = Set<List<Change>>()
+  for changes in take tried { seen.add(changes) }
+  seen.keys()
 }
 
 // Free goods can have more units in all than an Int holds.
