@@ -168,6 +168,9 @@ fn refill(store: Store, changes: [Change]) -> Bill {
   claim before OldCart.bill { OldCart.apply_all(changes: changes) returned _ }
   claim if succeeds { last OldCart.bill returned result }
 
+  // It only fails if the old cart refuses a change.
+  claim if OldCart.apply_all returned _ { succeeds }
+
   var cart = store.empty_cart()
   cart.apply_all(changes)
   cart.bill()
