@@ -59,8 +59,30 @@ bundles save the same, and when a bulk price changes what a bundle saves. [NOTES
 examples. The report ends with the sessions that had one basket and got different deals, whatever
 their verdicts.
 
-Nearly all the time goes on refills: about 40 ms for a session of six lines and coupons, under 10 ms
-for five or for fifteen, and 7 s for 500.
+## How long it takes
+Most of the time goes on refills, at 10 to 25 µs for each of their steps. These times are from a
+modest machine, in a shop where each product is in two bundles:
+
+| A session with | Takes about |
+|-|-|
+| three units | 0.5 ms |
+| two units each of three products | 25 ms |
+| five single units, or fifteen | 13 ms |
+| six lines and coupons | 80 ms |
+| 500 lines | 12 s |
+
+The number of bundles matters in two ways. Each bundle that a basket holds adds a refill, so a large
+basket's time grows with its lines times those bundles. And the new cart checks all of the shop's
+bundles after each step, which adds about 2 ms to a short session for every 3,000 of them.
+
+| A mix-and-match offer | Bundles | One of everything | 2,000 shoppers |
+|-|-|-|-|
+| any main, snack and drink, of 15 each | 3,375 | 3 s | 11 s |
+| any 3 of 40 products | 9,880 | 6 s | 13 s |
+
+Of those shoppers, every twentieth buys two sets and the rest one. It's slower if bulk prices leave
+many of a basket's bundles saving nothing, since the old cart then looks at each of them again and
+again. Two of everything in the meal deal, at such prices, takes 30 s.
 
 ## What the mismatches cost
 `--costs` prints [examples/costs.txt](examples/costs.txt) in place of the report. It has a table for
@@ -148,8 +170,10 @@ Proved, for a replay:
 - Both carts are given the session's steps, all of them and in order.
 - There's at least one refill. Each gives an empty old cart every unit and coupon of the basket
   that's reported, and nothing else, however its lines are split or its orders are sampled.
-- The verdict follows the table under "The verdicts", for the refills that were tried. It isn't
-  proved that they're enough, so even an `agree` basket may cost more or less in another order.
+- A small basket is given to the old cart in every way of adding its units and entering its coupons.
+  A way is only left out of the verdict if the old cart refuses it.
+- The verdict follows the table under "The verdicts", for the refills that were tried. For a larger
+  basket they may not be enough, so even one that's `agree` may cost more or less in another order.
 - The verdict is never `agree` if the two carts' deals differ.
 - The refill that comes with `history` or `both` did get another deal than the session.
 
@@ -165,21 +189,22 @@ Proved, for the costs:
 
 Only tested:
 - All of the Python, including that its quantities and unit prices don't depend on history, and that
-  a refill leaves the old cart holding the basket.
+  it takes a refill's steps in order and ends up holding the basket. A plain model checks which
+  bundles the old cart attaches.
 - That both carts hold the same lines, prices and coupons after every step, and refuse the same
   changes. Generated sessions check this in shops that have promotions.
 - Which line gets a spare cent. A plain model checks the bill and each line's discount after every
   change of generated sessions.
 - That the basket and the old bill which are judged are those from checkout, and the counts of
   orders. Generated sessions check these and the verdict, both with every order and with sampled
-  ones.
+  ones. For small baskets, they're checked against a separate list of every way.
 - That whole lines are tried in every order for up to six entries, and that a sample has any three
   in every order. The latter is tested for 7 to 12 entries.
-- That the refills are enough to find history, in generated shops where no bundle holds another's
-  goods. Without bulk prices, a mismatch is only called ordinary if one of the old cart's ordinary
-  faults, such as stacking a group, could be behind it. Without coupons, shoppers who add the same
-  goods and pay different totals are all told that it's history, as long as no two mixes of bundles
-  save the same.
+- That a larger basket's refills are enough to find history, in generated shops where no bundle
+  holds another's goods. Without bulk prices, a mismatch is only called ordinary if one of the old
+  cart's ordinary faults, such as stacking a group, could be behind it. Without coupons, shoppers
+  who add the same goods and pay different totals are all told that it's history, as long as no two
+  mixes of bundles save the same.
 - That the costs are worked out from the session's own bills and refills, and that each promotion's
   saving on the new bill is the one on the receipt. Only the sum of those savings is proved to match.
 - Which bill is the middle one for `both`, and the rows of the two tables of costs. Plain models
@@ -187,9 +212,11 @@ Only tested:
 - That each discount has the right name and kind, the unearned gifts, the order of amounts, how the
   charges divide into over and under, and that `--costs` is only refused for a figure past the
   limit.
-- Where the carts parted, which sessions had one basket, reading, printing and the exit code.
+- Where the carts parted, which sessions had one basket, which refill is shown, reading with any mix
+  of line ends, printing and the exit code.
+- That mix-and-match offers stay quick. test/mix_and_match.py times four shapes of offer.
 
 Checked as it runs: at each checkout, both carts hold the same lines, unit prices and coupons, and
-each bill's total and discounts add up to the same subtotal. On every call, Python returns one line
-for each product, and no negative amount. The Python runs in a sandbox, without your files or the
-network.
+each bill's total and discounts add up to the same subtotal. A refill is only refused for being too
+large. On every call, Python returns one line for each product, and no negative amount. The Python
+runs in a sandbox, without your files or the network.

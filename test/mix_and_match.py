@@ -1,5 +1,5 @@
 #!/usr/bin/env python3
-"""Times the built program, $PROGRAM, in shops whose one offer is written as thousands of bundles."""
+"""Times the built program, $PROGRAM, in shops whose one offer is thousands of bundles."""
 import itertools
 import json
 import math
