@@ -5,9 +5,8 @@ bill depend on how the cart was filled, and ORDINARY each one that's the same fo
 """
 from collections import Counter, defaultdict
 from dataclasses import dataclass
-from functools import cached_property, reduce
-from operator import and_
 
+from .bundle_index import BundleIndex
 from .items import Items
 
 
@@ -41,61 +40,22 @@ class Gift:
     purchase: dict  # quantities by SKU
 
 
-class Rivals:
-    """The bundles that one product is in, in the order that they're offered its units.
-
-    A mix-and-match offer puts a product in hundreds of them, so they're looked up many at a time,
-    by the goods that a cart has free. A set of them is an int, with a bit for each in `bundles`.
-    """
-
-    def __init__(self):
-        self.bundles = []
-
-    @cached_property
-    def _asking(self):
-        """For each SKU, the set of bundles that ask for it, by (place in their goods, quantity)."""
-        asking = defaultdict(Counter)
-        for at, bundle in enumerate(self.bundles):
-            for place, (sku, n) in enumerate(bundle.goods.items()):
-                asking[sku][place, n] |= 1 << at
-        return asking
-
-    @cached_property
-    def _too_short(self):
-        """For each place, the set of bundles whose goods end before it."""
-        sizes = [len(bundle.goods) for bundle in self.bundles]
-        return [
-            sum(1 << at for at, size in enumerate(sizes) if size <= place)
-            for place in range(max(sizes))
-        ]
-
-    def complete(self, free):
-        """Yields the bundles whose goods are all in `free`, as that is at the start."""
-        met = self._too_short.copy()  # for each place, the bundles that lack nothing there
-        for sku in self._asking.keys() & free.keys():
-            for (place, n), bundles in self._asking[sku].items():
-                if n <= free[sku]:
-                    met[place] |= bundles
-        left = reduce(and_, met)
-        while left:
-            first = left & -left
-            left -= first
-            yield self.bundles[first.bit_length() - 1]
-
-
 class Promotions:
     """A shop's promotions, by the SKU or code that sets them off."""
 
     def __init__(self, catalog, bundles, coupons, gifts):
         self.coupons = {coupon.code: coupon for coupon in coupons}
-        self.bundles = defaultdict(Rivals)
-        self.gifts = defaultdict(list)
+
+        bundles_by_sku = defaultdict(list)
         for bundle in sorted(bundles, key=lambda bundle: (-bundle.priority, bundle.name)):
             # Bulk prices only lower what its goods cost, so this one could never attach.
             if sum(catalog.find(sku).price * n for sku, n in bundle.goods.items()) <= bundle.price:
                 continue
             for sku in bundle.goods:
-                self.bundles[sku].bundles.append(bundle)
+                bundles_by_sku[sku].append(bundle)
+        self.bundle_indexes = {sku: BundleIndex(each) for sku, each in bundles_by_sku.items()}
+
+        self.gifts = defaultdict(list)
         for gift in gifts:
             for sku in gift.purchase:
                 self.gifts[sku].append(gift)
@@ -172,13 +132,13 @@ class Cart:
     def _attach_bundles(self, sku):
         # HISTORY: the first bundle to be complete keeps its units, even if a better one could use
         # them later, and keeps its saving, even if a bulk price starts or stops.
-        if sku not in self.promotions.bundles:
+        if sku not in self.promotions.bundle_indexes:
             return
-        for bundle in self.promotions.bundles[sku].complete(self.free):
+        for bundle in self.promotions.bundle_indexes[sku].complete(self.free):
             goods = bundle.goods.items()
             times = min(self.free.get(each, 0) // n for each, n in goods)
             if times == 0:
-                continue
+                continue  # It was complete as the loop began, but an earlier one took its units.
             saving = sum(self.items.lines[each].unit_price * n for each, n in goods) - bundle.price
             if saving > 0:
                 self.bundles.append((bundle, times, saving * times))
