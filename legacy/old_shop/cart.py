@@ -73,21 +73,21 @@ class Cart:
 
     def add(self, sku, quantity):
         sku = self.items.add(sku, quantity)
-        self._change_free(sku, quantity)
+        self._set_free(sku, self.free.get(sku, 0) + quantity)
         self._attach_bundles(sku)
         self._attach_coupons()
         self._attach_gifts(sku)
 
     def remove(self, sku, quantity):
         sku = self.items.remove(sku, quantity)
-        left = self.items.quantity(sku)
-        # HISTORY: nothing is detached while any of the product is left, so one unit can go on
-        # counting toward several bundles. And coupons aren't looked at again at all.
-        self._change_free(sku, -quantity)
-        if left == 0:
+        # HISTORY: if too few units are free, the rest come out of bundles, which stay attached
+        # while any of the product is left. So one unit can go on counting toward several.
+        self._set_free(sku, max(self.free.get(sku, 0) - quantity, 0))
+        if self.items.quantity(sku) == 0:
             self._detach_bundles(sku)
             # HISTORY: a gift only leaves with the product that arrived last.
             self.gifts = {gift: earner for gift, earner in self.gifts.items() if earner != sku}
+        # HISTORY: coupons aren't looked at again, so one can stay on below its minimum.
 
     def enter_coupon(self, code):
         if code not in self.promotions.coupons:
@@ -123,11 +123,11 @@ class Cart:
             take_off(Coupon, coupon.code, coupon.amount + total * coupon.percent // 100)
         return total, discounts
 
-    def _change_free(self, sku, difference):
-        # After a removal, bundles can count more units than the line has.
-        units = min(self.free.pop(sku, 0) + difference, self.items.quantity(sku))
-        if units > 0:
+    def _set_free(self, sku, units):
+        if units:
             self.free[sku] = units
+        else:
+            self.free.pop(sku, None)
 
     def _attach_bundles(self, sku):
         # HISTORY: the first bundle to be complete keeps its units, even if a better one could use
@@ -143,7 +143,7 @@ class Cart:
             if saving > 0:
                 self.bundles.append((bundle, times, saving * times))
                 for each, n in goods:
-                    self._change_free(each, -n * times)
+                    self._set_free(each, self.free[each] - n * times)
                 if sku not in self.free:
                     break  # Each of the others needs a unit of it too.
 
@@ -155,7 +155,10 @@ class Cart:
                 kept.append((bundle, times, saving))
                 continue
             for each, n in bundle.goods.items():
-                self._change_free(each, n * times)
+                # HISTORY: it frees all the units that it counted, up to the whole line, though
+                # some may have been removed since. Those that are left may be in other bundles.
+                units = self.free.get(each, 0) + n * times
+                self._set_free(each, min(units, self.items.quantity(each)))
         self.bundles = kept
 
     def _attach_coupons(self):
