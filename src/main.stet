@@ -7,8 +7,11 @@ import cli
 import io
 import system
 import ./legacy { Refusal, Store }
+import ./output/cost_tables { cost_tables }
+import ./output/costs_csv { costs_csv }
+import ./output/details { details }
+import ./output/report { report }
 import ./replay { Finding, replay }
-import ./report { costs_csv, costs_report, details, report }
 import ./sessions { Session, line_for, read_sessions }
 import ./shop { Shop }
 import ./tallies { largest_figure }
@@ -67,7 +70,7 @@ fn replay_all(options: Options) -> List<Finding> {
 fn output_for(options: Options, findings: [Finding]) -> Text {
   if options.costs_csv { return costs_csv(findings) }
   (if options.details { details(findings) } else { "" })
-    + (if options.costs { costs_report(findings) } else { report(findings) })
+    + (if options.costs { cost_tables(findings) } else { report(findings) })
 }
 
 fn main() -> u8 {

@@ -1,0 +1,81 @@
+// The report: the sessions that don't agree, by verdict, and then those that had one basket.
+import unicode
+import /src/basket { Basket }
+import /src/legacy { Bill }
+import /src/orders { tries_every_order }
+import /src/replay { Finding, unequal_twins }
+import /src/sessions { line_for }
+import /src/verdicts { Verdict }
+import ./wording { deal, free, indented, section, summary }
+
+table heading(verdict: Verdict) -> Str {
+  :history  => "Depends on history"
+  :both     => "Depends on history, and mismatches in every order tried"
+  :ordinary => "Ordinary mismatch"
+  :agree    => "The carts agree"
+}
+
+pub fn report(findings: [Finding]) -> Text {
+  var text = ""
+  for verdict in [Verdict.history, :both, :ordinary] {
+    entries =
+      findings.filter_map(finding => if finding.verdict == verdict { entry(finding) } else { none })
+    text += section(heading(verdict), entries)
+  }
+
+  twins = unequal_twins(findings).map(group => twins_entry(findings, group))
+  text + section("Same basket, different deals from the old cart", twins) + summary(findings)
+}
+
+fn entry(finding: Finding) -> Text {
+  var rows: List<List<Text>> = [
+    bill_row("old", finding.old_bill),
+    bill_row("new", finding.new_bill),
+  ]
+  if finding.witness is some(witness) { rows.push(bill_row("old, refilled", witness.bill)) }
+
+  var text = "{finding.name}: {contents(finding.basket)}\n"
+  text += indented(unicode.format_table(rows, [:left, :right]))
+  if finding.parting_step() is some(step) {
+    text += "  The carts disagree from line {step.line_number} on: {line_for(step.change)}\n"
+  }
+
+  text + "  {evidence(finding)}\n"
+}
+
+fn evidence(finding: Finding) -> Text {
+  orders = if tries_every_order(finding.basket.entries()) {
+    "orders tried"
+  } else {
+    "sampled orders"
+  }
+
+  count = "{finding.orders_that_differ} of {finding.orders_tried} {orders}"
+  witness = finding.witness else return "Refilling changes the old deal in {count}."
+  steps = witness.changes.map(change => line_for(change)).join(", ")
+  "Refilling changes the old deal in {count}, as in: {steps}"
+}
+
+fn bill_row(label: Str, bill: Bill) -> List<Text> {
+  reasons = bill.discounts.map(discount => "{discount.name} -{discount.amount}") + free(bill)
+  [label, "{bill.total}", reasons.join(", ")]
+}
+
+fn twins_entry(findings: [Finding], group: [Int]) -> Text {
+  var names_by_deal = Map<Text, List<Text>>()
+  for at in group {
+    names_by_deal.get_or_insert(deal(findings[at].old_bill), []).push(findings[at].name)
+  }
+
+  first = findings[group[0]]
+  var rows = List<List<Text>>()
+  for old_deal, names in names_by_deal { rows.push(["old", old_deal, names.join(", ")]) }
+  rows.push(["new", deal(first.new_bill), "everyone"])
+  "{contents(first.basket)}\n" + indented(unicode.format_table(rows, []))
+}
+
+fn contents(basket: Basket) -> Text {
+  parts = basket.lines.map(line => "{line.quantity} {line.sku}")
+    + basket.coupons.map(code => "coupon {code}")
+  if parts.is_empty() { "an empty basket" } else { parts.join(", ") }
+}
