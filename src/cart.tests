@@ -1,5 +1,5 @@
-import ./helpers { Move, ShopSketch, WideMove, WideSketch, tea_shop }
-import ./shop { Coupon, Money, Quantity }
+import ./helpers { Move, ShopSketch, WideMove, WideSketch, shop_with_group, tea_shop }
+import ./shop { Money, Quantity }
 
 // A slow, plain cart that handles one unit at a time, and uses neither Python nor pricing.
 type Model { units: List<Name> = [], codes: Set<Text> = Set() }
@@ -221,17 +221,6 @@ test "a coupon that's entered twice counts once, and one drop takes it away" {
 
   cart.apply(:drop("FIVER"))
   expect cart.basket.coupons.is_empty() and cart.bill().total == 36
-}
-
-// FRIEND would save more than HELLO, but has the lower priority.
-fn shop_with_group() -> Shop {
-  var shop = tea_shop()
-  shop.coupons = [
-    Coupon { code: "WELCOME", group: "welcome", priority: 3, off: :amount(5), min_spend: 30 },
-    Coupon { code: "HELLO", group: "welcome", priority: 2, off: :amount(2) },
-    Coupon { code: "FRIEND", group: "welcome", priority: 1, off: :amount(3) },
-  ]
-  shop
 }
 
 fn Cart.codes_in_use(self) -> List<Name> { @receipt.coupons.map(use => use.coupon.code) }

@@ -9,6 +9,24 @@ pub const example_shop: [u8] = embed "../examples/shop.json"
 // The shop that README.md uses.
 pub fn tea_shop() -> Shop { Shop.read(example_shop) }
 
+// The tea shop, with one group of coupons. FRIEND would save more than HELLO, but has the lower
+// priority.
+pub fn shop_with_group() -> Shop {
+  var shop = tea_shop()
+  shop.coupons = [
+    Coupon { code: "WELCOME", group: "welcome", priority: 3, off: :amount(5), min_spend: 30 },
+    Coupon { code: "HELLO", group: "welcome", priority: 2, off: :amount(2) },
+    Coupon { code: "FRIEND", group: "welcome", priority: 1, off: :amount(3) },
+  ]
+  shop
+}
+
+pub fn products(prices: [(Name, Amount)]) -> List<Product> {
+  prices.map(((sku, price)) => Product { sku, price })
+}
+
+pub fn goods(wanted: [(Name, Quantity)]) -> Goods { Map.of_pairs(wanted) }
+
 pub fn bundle(name: Name, amount: Amount) -> Discount { Discount { kind: :bundle, name, amount } }
 
 pub fn coupon(name: Name, amount: Amount) -> Discount { Discount { kind: :coupon, name, amount } }
@@ -45,9 +63,9 @@ pub data ShopSketch {
 pub type Move = add(Sku, Few) | remove(Sku, Few) | coupon(Code) | drop(Code)
 
 fn GoodsSketch.goods(self, suffix: Str) -> Goods {
-  var goods = Map<Name, Quantity>()
-  for (sku, quantity) in [@first, @second] { goods[sku.name + suffix] = quantity }
-  goods
+  var wanted = Map<Name, Quantity>()
+  for (sku, quantity) in [@first, @second] { wanted[sku.name + suffix] = quantity }
+  wanted
 }
 
 // Every name in the shop ends with the suffix, except a group's, so that two shops can share one.

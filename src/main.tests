@@ -1,70 +1,74 @@
 // These tests run the real main, and the real Python, on a simulated machine.
-import server/scenarios { CommandResult, run_command, write_file }
-import ./helpers { example_shop }
-import ./shop { Money }
+import json
+import server/scenarios { CommandResult, run_command }
+import ./helpers { example_shop, goods, products, shop_with_group, tea_shop }
+import ./shop { BulkPrice, Bundle, Coupon, Gift, Money, Product }
+
+with scenarios
 
 const example_sessions: [u8] = embed "../examples/sessions.txt"
 const example_costs: [u8] = embed "../examples/costs.txt"
 const example_report: [u8] = embed "../examples/report.txt"
 
-fn with_tool(scene: fn()) {
-  scenarios.run(
-    main,
-    autostart: false,
-    files: [("shop", example_shop), ("sessions", example_sessions)],
-    scene,
-  )
+// Runs a whole command line, in a folder whose two files are named shop and sessions.
+pub fn run_on_files(
+  arguments: Str,
+  input: Str = "",
+  shop: [u8] = example_shop,
+  sessions: [u8] = example_sessions,
+) -> CommandResult {
+  var ran = CommandResult {}
+  scenarios.run(main, autostart: false, files: [("shop", shop), ("sessions", sessions)], () => {
+    ran = run_command(arguments, input: input)
+  })
+
+  ran
+}
+
+// Runs the command on a shop, with the sessions on standard input.
+pub fn run_cart(options: Str, input: Str, shop: Shop = tea_shop()) -> CommandResult {
+  run_on_files("{options} shop -", input, json.encode(shop))
 }
 
 fn refused(message: Str) -> CommandResult {
   CommandResult { exit_code: 2, stderr: "cart: {message}\n" }
 }
 
-test "the example has every verdict" with scenarios {
-  with_tool(() => {
-    expect run_command("shop sessions")
-      == CommandResult { exit_code: 1, stdout: example_report.utf8_lossy() }
-  })
+test "the example has every verdict" {
+  expect run_on_files("shop sessions")
+    == CommandResult { exit_code: 1, stdout: example_report.utf8_lossy() }
 }
 
-test "carts that agree get only a summary" with scenarios {
-  with_tool(() => {
-    expect run_command("shop -", input: "session ann\nadd 1 TEA\n")
-      == CommandResult { stdout: "1 session: agree 1, ordinary 0, history 0, both 0\n" }
-    expect run_command("shop -", input: "")
-      == CommandResult { stdout: "0 sessions: agree 0, ordinary 0, history 0, both 0\n" }
-  })
+test "carts that agree get only a summary" {
+  expect run_cart("", "session ann\nadd 1 TEA\n")
+    == CommandResult { stdout: "1 session: agree 1, ordinary 0, history 0, both 0\n" }
+  expect run_cart("", "")
+    == CommandResult { stdout: "0 sessions: agree 0, ordinary 0, history 0, both 0\n" }
 }
 
-test "any one verdict but agree makes it exit with 1, though sessions share a name" with scenarios {
+test "any one verdict but agree makes it exit with 1, though sessions share a name" {
   (steps, counts) = each(
     ("add 3 MUG\ncoupon FIVER", "ordinary 1, history 0, both 0"),
     ("add 2 HONEY\nremove 1 HONEY", "ordinary 0, history 1, both 0"),
     ("add 2 HONEY\nremove 1 HONEY\ncoupon TENOFF", "ordinary 0, history 0, both 1"),
   )
-  with_tool(() => {
-    ran = run_command("shop -", input: "session ann\nsession ann\n{steps}\nsession ann\n")
-    expect ran.exit_code == 1 and ran.stdout.ends_with("\n3 sessions: agree 2, {counts}\n")
-  })
+  ran = run_cart("", "session ann\nsession ann\n{steps}\nsession ann\n")
+  expect ran.exit_code == 1 and ran.stdout.ends_with("\n3 sessions: agree 2, {counts}\n")
 }
 
-test "six lines and coupons are tried in every order" with scenarios {
-  with_tool(() => {
-    input = "session ann\nadd 1 POT\nadd 2 TEA\nadd 1 MUG\nadd 1 HONEY\ncoupon TENOFF\ncoupon FIVER"
+test "six lines and coupons are tried in every order" {
+  input = "session ann\nadd 1 POT\nadd 2 TEA\nadd 1 MUG\nadd 1 HONEY\ncoupon TENOFF\ncoupon FIVER"
 
-    // One more splits the tea, so that the mug's bundle is first.
-    expect run_command("shop -", input: input).stdout.contains("of 721 orders tried")
-  })
+  // One more splits the tea, so that the mug's bundle is first.
+  expect run_cart("", input).stdout.contains("of 721 orders tried")
 }
 
-test "a report says when its orders were only a sample" with scenarios {
-  with_tool(() => {
-    input = "session ann\nadd 1 POT\nadd 2 TEA\nadd 1 MUG\nadd 1 HONEY\nadd 1 SPOON\ncoupon TENOFF\ncoupon FIVER"
-    expect run_command("shop -", input: input).stdout.contains("of 16 sampled orders")
-  })
+test "a report says when its orders were only a sample" {
+  input = "session ann\nadd 1 POT\nadd 2 TEA\nadd 1 MUG\nadd 1 HONEY\nadd 1 SPOON\ncoupon TENOFF\ncoupon FIVER"
+  expect run_cart("", input).stdout.contains("of 16 sampled orders")
 }
 
-test "a step that can't be taken stops the run" with scenarios {
+test "a step that can't be taken stops the run" {
   (line, reason) = each(
     ("add 1 CAKE", "the shop has no such product"),
     ("remove 1 TEA", "the cart doesn't have that many"),
@@ -72,53 +76,41 @@ test "a step that can't be taken stops the run" with scenarios {
     ("coupon fiver", "the shop has no such coupon"),
     ("drop FIVER", "that coupon hasn't been entered"),
   )
-  with_tool(() => {
-    expect run_command("shop -", input: "session ann\n{line}")
-      == refused("line 2: {line}: {reason}")
-  })
+  expect run_cart("", "session ann\n{line}") == refused("line 2: {line}: {reason}")
 }
 
-test "the sessions before a refused step aren't reported either" with scenarios {
-  with_tool(() => {
-    input = "session dev\nadd 3 MUG\ncoupon FIVER\nsession ann\nremove 1 MUG"
-    expect run_command("--details shop -", input: input)
-      == refused("line 5: remove 1 MUG: the cart doesn't have that many")
-  })
+test "the sessions before a refused step aren't reported either" {
+  input = "session dev\nadd 3 MUG\ncoupon FIVER\nsession ann\nremove 1 MUG"
+  expect run_cart("--details", input)
+    == refused("line 5: remove 1 MUG: the cart doesn't have that many")
 }
 
-test "a wrong command line exits with 2" with scenarios {
-  with_tool(() => {
-    ran = run_command(each("shop", "shop sessions more", "--detail shop sessions"))
-    expect ran.exit_code == 2 and ran.stdout == ""
-  })
+test "a wrong command line exits with 2" {
+  ran = run_on_files(each("shop", "shop sessions more", "--detail shop sessions"))
+  expect ran.exit_code == 2 and ran.stdout == ""
 }
 
-test "files that can't be used are refused" with scenarios {
-  with_tool(() => {
-    expect run_command("nothing sessions") == refused("nothing: no such file or folder")
-    expect run_command("shop nothing") == refused("nothing: no such file or folder")
-    expect run_command("shop -", input: "add 1 TEA") == refused("line 1: expected `session NAME`")
+test "files that can't be used are refused" {
+  expect run_on_files("nothing sessions") == refused("nothing: no such file or folder")
+  expect run_on_files("shop nothing") == refused("nothing: no such file or folder")
+  expect run_cart("", "add 1 TEA") == refused("line 1: expected `session NAME`")
 
-    write_file("latin", concat(["session ", [0xe9]]))
-    expect run_command("shop latin") == refused("the sessions aren't UTF-8")
+  latin = concat(["session ", [0xe9]])
+  expect run_on_files("shop sessions", sessions: latin) == refused("the sessions aren't UTF-8")
 
-    write_file(
-      "twice",
-      example_shop.replace(
-        `"sku": "SPOON", "price"`,
-        `"sku": "pot", "price": 1 }, { "sku": "SPOON", "price"`,
-      ),
-    )
-    expect run_command("twice sessions")
-      == refused("twice: there's more than one product named pot")
+  twice = example_shop.replace(
+    `"sku": "SPOON", "price"`,
+    `"sku": "pot", "price": 1 }, { "sku": "SPOON", "price"`,
+  )
+  expect run_on_files("shop sessions", shop: twice)
+    == refused("shop: there's more than one product named pot")
 
-    write_file("unsold", example_shop.replace(`"HONEY": 2`, `"JAM": 2`))
-    expect run_command("unsold sessions")
-      == refused("unsold: a promotion names JAM, which isn't a product")
-  })
+  unsold = example_shop.replace(`"HONEY": 2`, `"JAM": 2`)
+  expect run_on_files("shop sessions", shop: unsold)
+    == refused("shop: a promotion names JAM, which isn't a product")
 }
 
-test "--details shows each step, and the new receipt's lines" with scenarios {
+test "--details shows each step, and the new receipt's lines" {
   input = "session gil\nadd 1 MUG\nadd 2 TEA\nadd 1 POT\nremove 1 MUG\nadd 2 HONEY\nadd 1 TEA\n"
   expected = """
     == Step by step ==
@@ -142,22 +134,18 @@ test "--details shows each step, and the new receipt's lines" with scenarios {
     1 session: agree 1, ordinary 0, history 0, both 0
 
     """
-  with_tool(() => {
-    expect run_command("--details shop -", input: input) == CommandResult { stdout: expected }
-  })
+  expect run_cart("--details", input) == CommandResult { stdout: expected }
 }
 
-test "--details marks a step at which only a gift differs" with scenarios {
-  with_tool(() => {
-    ran = run_command("--details shop -", input: "session cleo\nadd 2 HONEY\nremove 1 HONEY")
-    expect ran.stdout.lines().filter(line => line.ends_with("differs"))
-      == ["     3  remove 1 HONEY   6.25 + free SPOON                6.25  differs"]
-  })
+test "--details marks a step at which only a gift differs" {
+  ran = run_cart("--details", "session cleo\nadd 2 HONEY\nremove 1 HONEY")
+  expect ran.stdout.lines().filter(line => line.ends_with("differs"))
+    == ["     3  remove 1 HONEY   6.25 + free SPOON                6.25  differs"]
 }
 
 const csv_header = "line,session,cause,kind,name,amount,units\n"
 
-test "--costs-csv lists the example's amounts and gifts" with scenarios {
+test "--costs-csv lists the example's amounts and gifts" {
   rows = """
     7,bob,history,bundle,cuppa,-1.50,
     7,bob,history,bundle,tea-party,6.00,
@@ -167,21 +155,16 @@ test "--costs-csv lists the example's amounts and gifts" with scenarios {
     23,eve,ordinary,coupon,TENOFF,0.01,
 
     """
-  with_tool(() => {
-    expect run_command("--costs-csv shop sessions")
-      == CommandResult { exit_code: 1, stdout: csv_header + rows }
-  })
+  expect run_on_files("--costs-csv shop sessions")
+    == CommandResult { exit_code: 1, stdout: csv_header + rows }
 }
 
-test "--costs-csv has only its header if the carts agree" with scenarios {
-  with_tool(() => {
-    expect run_command("--costs-csv shop -", input: each("", "session ann\nadd 1 TEA"))
-      == CommandResult { stdout: csv_header }
-  })
+test "--costs-csv has only its header if the carts agree" {
+  expect run_cart("--costs-csv", each("", "session ann\nadd 1 TEA"))
+    == CommandResult { stdout: csv_header }
 }
 
-test "--costs-csv has a session's history, then its ordinary amounts, then its gifts"
-    with scenarios {
+test "--costs-csv has a session's history, then its ordinary amounts, then its gifts" {
   input =
     "session al\nadd 2 HONEY\nadd 1 POT\ncoupon TENOFF\ncoupon FIVER\nremove 1 POT\nremove 1 HONEY"
   rows = """
@@ -190,19 +173,19 @@ test "--costs-csv has a session's history, then its ordinary amounts, then its g
     1,al,history,gift,SPOON,,1
 
     """
-  with_tool(() => {
-    expect run_command("--costs-csv shop -", input: input)
-      == CommandResult { exit_code: 1, stdout: csv_header + rows }
-  })
+  expect run_cart("--costs-csv", input) == CommandResult { exit_code: 1, stdout: csv_header + rows }
 }
 
-test "the old bill with the nearest total isn't always the middle bill" with scenarios {
-  shop = `{ "products": [{ "sku": "CUP", "price": 9.00 }, { "sku": "JUG", "price": 9.00 },`
-    + `{ "sku": "MUG", "price": 9.00 }],`
-    + `"bundles": [`
-    + `{ "name": "pair", "priority": 2, "goods": { "CUP": 1, "JUG": 1 }, "price": 17.00 },`
-    + `{ "name": "twin", "priority": 1, "goods": { "CUP": 1, "MUG": 1 }, "price": 13.00 }],`
-    + `"coupons": [{ "code": "FIVER", "off": { "amount": 5.00 }, "min_spend": 27.00 }] }`
+test "the old bill with the nearest total isn't always the middle bill" {
+  shop = Shop {
+    products: products([("CUP", 9), ("JUG", 9), ("MUG", 9)]),
+    bundles: [
+      Bundle { name: "pair", priority: 2, goods: goods([("CUP", 1), ("JUG", 1)]), price: 17 },
+      Bundle { name: "twin", priority: 1, goods: goods([("CUP", 1), ("MUG", 1)]), price: 13 },
+    ],
+    coupons: [Coupon { code: "FIVER", off: :amount(5), min_spend: 27 }],
+  }
+
   input = "session ann\nadd 1 CUP\nadd 1 JUG\nadd 1 MUG\ncoupon FIVER\n"
     + "session bob\nadd 1 CUP\nadd 1 MUG\nadd 1 JUG\ncoupon FIVER\n"
   rows = """
@@ -212,19 +195,15 @@ test "the old bill with the nearest total isn't always the middle bill" with sce
     6,bob,ordinary,coupon,FIVER,5.00,
 
     """
-  with_tool(() => {
-    write_file("shop", shop)
-    expect run_command("--costs-csv shop -", input: input)
-      == CommandResult { exit_code: 1, stdout: csv_header + rows }
-  })
+  expect run_cart("--costs-csv", input, shop)
+    == CommandResult { exit_code: 1, stdout: csv_header + rows }
 }
 
-test "--costs-csv quotes a field that has a double quote" with scenarios {
-  shop = `{ "products": [{ "sku": "HONEY", "price": 6.25 }, { "sku": "JAM", "price": 3.00 },`
-    + `{ "sku": "SPOON", "price": 2.00 }, { "sku": "5\"LID", "price": 1.00 }],`
-    + `"gifts": [{ "sku": "SPOON", "purchase": { "HONEY": 2 } },`
-    + `{ "sku": "SPOON", "purchase": { "JAM": 2 } },`
-    + `{ "sku": "5\"LID", "purchase": { "JAM": 3 } }] }`
+test "--costs-csv quotes a field that has a double quote" {
+  var shop = tea_shop()
+  shop.products += products([("JAM", 3), (`5"LID`, 1)])
+  shop.gifts.push(Gift { sku: "SPOON", purchase: goods([("JAM", 2)]) })
+  shop.gifts.push(Gift { sku: `5"LID`, purchase: goods([("JAM", 3)]) })
   input = "session \"cleo\"\nadd 2 HONEY\nadd 3 JAM\nremove 1 HONEY\nremove 2 JAM\n"
     + "session dev\nadd 2 HONEY\nadd 2 JAM\nremove 1 JAM\n"
   rows: List<Text> = [
@@ -232,42 +211,38 @@ test "--costs-csv quotes a field that has a double quote" with scenarios {
     `1,"""cleo""",history,gift,SPOON,,2`,
     `6,dev,history,gift,SPOON,,1`,
   ]
-  with_tool(() => {
-    write_file("shop", shop)
-    expect run_command("--costs-csv shop -", input: input)
-      == CommandResult { exit_code: 1, stdout: csv_header + rows.join("\n") + "\n" }
-  })
+  expect run_cart("--costs-csv", input, shop)
+    == CommandResult { exit_code: 1, stdout: csv_header + rows.join("\n") + "\n" }
 }
 
-test "--costs-csv can't be combined with other output" with scenarios {
-  with_tool(() => {
-    ran = run_command(
-      "{each("--details", "--costs", "--details --costs")} --costs-csv shop sessions"
-    )
-    expect ran.exit_code == 2 and ran.stdout == "" and ran.stderr.contains("can't be combined")
-  })
+test "--costs-csv can't be combined with other output" {
+  ran = run_on_files(
+    "{each("--details", "--costs", "--details --costs")} --costs-csv shop sessions"
+  )
+  expect ran.exit_code == 2 and ran.stdout == "" and ran.stderr.contains("can't be combined")
 }
 
-test "--costs adds up the example's amounts and gifts" with scenarios {
-  with_tool(() => {
-    expect run_command("--costs shop sessions")
-      == CommandResult { exit_code: 1, stdout: example_costs.utf8_lossy() }
-  })
+test "--costs adds up the example's amounts and gifts" {
+  expect run_on_files("--costs shop sessions")
+    == CommandResult { exit_code: 1, stdout: example_costs.utf8_lossy() }
 }
 
-test "--details comes before the costs" with scenarios {
-  with_tool(() => {
-    steps = run_command("--details shop sessions").stdout.trim_suffix(example_report.utf8_lossy())
-    expect steps.starts_with("== Step by step ==")
-    expect run_command("--costs --details shop sessions")
-      == CommandResult { exit_code: 1, stdout: steps + example_costs.utf8_lossy() }
-  })
+test "--details comes before the costs" {
+  steps = run_on_files("--details shop sessions").stdout.trim_suffix(example_report.utf8_lossy())
+  expect steps.starts_with("== Step by step ==")
+  expect run_on_files("--costs --details shop sessions")
+    == CommandResult { exit_code: 1, stdout: steps + example_costs.utf8_lossy() }
 }
 
-test "--costs has only its totals if the carts agree, even by other coupons" with scenarios {
-  shop = `{ "products": [{ "sku": "JAM", "price": 6.00 }], "coupons": [`
-    + `{ "code": "HELLO", "priority": 2, "off": { "amount": 5.00 } },`
-    + `{ "code": "SORRY", "priority": 1, "off": { "amount": 5.00 } }] }`
+test "--costs has only its totals if the carts agree, even by other coupons" {
+  shop = Shop {
+    products: products([("JAM", 6)]),
+    coupons: [
+      Coupon { code: "HELLO", priority: 2, off: :amount(5) },
+      Coupon { code: "SORRY", priority: 1, off: :amount(5) },
+    ],
+  }
+
   input = "session ann\nadd 1 JAM\ncoupon SORRY\ncoupon HELLO\nsession bob\n"
   expected = """
     == Totals ==
@@ -281,18 +256,14 @@ test "--costs has only its totals if the carts agree, even by other coupons" wit
     2 sessions: agree 2, ordinary 0, history 0, both 0
 
     """
-  with_tool(() => {
-    write_file("shop", shop)
-    expect run_command("--costs shop -", input: input) == CommandResult { stdout: expected }
-  })
+  expect run_cart("--costs", input, shop) == CommandResult { stdout: expected }
 }
 
-test "--costs keeps apart promotions, and sessions, that share a name" with scenarios {
-  shop = `{ "products": [{ "sku": "MUG", "price": 9.00 }, { "sku": "TEA", "price": 4.50 },`
-    + `{ "sku": "POT", "price": 24.00 }], "bundles": [`
-    + `{ "name": "party", "priority": 2, "goods": { "POT": 1, "TEA": 2 }, "price": 27.00 },`
-    + `{ "name": "XMAS", "priority": 1, "goods": { "MUG": 1, "TEA": 1 }, "price": 12.00 }],`
-    + `"coupons": [{ "code": "XMAS", "off": { "amount": 3.00 }, "min_spend": 30.00 }] }`
+test "--costs keeps apart promotions, and sessions, that share a name" {
+  var shop = tea_shop()
+  shop.bundles[0].name = "party"
+  shop.bundles[1].name = "XMAS"
+  shop.coupons = [Coupon { code: "XMAS", off: :amount(3), min_spend: 30 }]
   input = "session kim\nadd 1 MUG\nadd 2 TEA\nadd 1 POT\n"
     + "session lee\nadd 1 POT\nadd 2 TEA\nadd 1 MUG\ncoupon XMAS\nremove 1 POT\n"
     + "session kim\nadd 1 POT\nadd 2 TEA\nremove 1 TEA\n"
@@ -315,41 +286,26 @@ test "--costs keeps apart promotions, and sessions, that share a name" with scen
     3 sessions: agree 0, ordinary 0, history 3, both 0
 
     """
-  with_tool(() => {
-    write_file("shop", shop)
-    expect run_command("--costs shop -", input: input)
-      == CommandResult { exit_code: 1, stdout: expected }
-  })
+  expect run_cart("--costs", input, shop) == CommandResult { exit_code: 1, stdout: expected }
 }
 
-test "a figure past the limit stops --costs, and nothing else" with scenarios {
+test "a figure past the limit stops --costs, and nothing else" {
+  shop = Shop { products: products([("PIN", 0.01)]) }
   input = "session ann\nadd 9223372036854775807 PIN\nsession bob\nadd 1 PIN\n"
-  with_tool(() => {
-    write_file("shop", `{ "products": [{ "sku": "PIN", "price": 0.01 }] }`)
-    for options in ["--costs", "--details --costs"] {
-      expect run_command("{options} shop -", input: input)
-        == refused("the new cart's total would pass the limit of 92233720368547758.07")
-    }
+  for options in ["--costs", "--details --costs"] {
+    expect run_cart("{options}", input, shop)
+      == refused("the new cart's total would pass the limit of 92233720368547758.07")
+  }
 
-    expect run_command("--costs-csv shop -", input: input) == CommandResult { stdout: csv_header }
-    expect run_command("shop -", input: input).exit_code == 0
-  })
+  expect run_cart("--costs-csv", input, shop) == CommandResult { stdout: csv_header }
+  expect run_cart("", input, shop).exit_code == 0
 }
-
-const welcome_shop: Text = `{ "products": [{ "sku": "TEA", "price": 4.50 },`
-  + `{ "sku": "MUG", "price": 9.00 }, { "sku": "POT", "price": 24.00 }],`
-  + `"bundles": [{ "name": "cuppa", "goods": { "MUG": 1, "TEA": 1 }, "price": 12.00 }],`
-  + `"coupons": [`
-  + `{ "code": "WELCOME", "group": "welcome", "priority": 3, "off": { "amount": 5.00 },`
-  + `  "min_spend": 30.00 },`
-  + `{ "code": "HELLO", "group": "welcome", "priority": 2, "off": { "amount": 2.00 } },`
-  + `{ "code": "FRIEND", "group": "welcome", "priority": 1, "off": { "amount": 3.00 } }] }`
 
 const welcome_sessions: Text = "session ann\nadd 2 POT\ncoupon HELLO\ncoupon WELCOME\n"
   + "session bob\nadd 1 POT\ncoupon WELCOME\ncoupon HELLO\ncoupon FRIEND\n"
   + "session cleo\nadd 1 POT\ncoupon HELLO\ncoupon FRIEND\ndrop FRIEND\n"
 
-test "stacking a group is an ordinary mismatch, and the basket lists both codes" with scenarios {
+test "stacking a group is an ordinary mismatch, and the basket lists both codes" {
   input = "session ann\nadd 2 POT\ncoupon HELLO\ncoupon WELCOME\n"
   expected = """
     == Ordinary mismatch ==
@@ -363,13 +319,10 @@ test "stacking a group is an ordinary mismatch, and the basket lists both codes"
     1 session: agree 0, ordinary 1, history 0, both 0
 
     """
-  with_tool(() => {
-    write_file("shop", welcome_shop)
-    expect run_command("shop -", input: input) == CommandResult { exit_code: 1, stdout: expected }
-  })
+  expect run_cart("", input, shop_with_group()) == CommandResult { exit_code: 1, stdout: expected }
 }
 
-test "--costs says what stacking a group costs" with scenarios {
+test "--costs says what stacking a group costs" {
   expected = """
     == Cost of ordinary mismatches ==
 
@@ -388,27 +341,21 @@ test "--costs says what stacking a group costs" with scenarios {
     3 sessions: agree 1, ordinary 2, history 0, both 0
 
     """
-  with_tool(() => {
-    write_file("shop", welcome_shop)
-    expect run_command("--costs shop -", input: welcome_sessions)
-      == CommandResult { exit_code: 1, stdout: expected }
-  })
+  expect run_cart("--costs", welcome_sessions, shop_with_group())
+    == CommandResult { exit_code: 1, stdout: expected }
 }
 
-test "--costs-csv lists the coupons that a group leaves out" with scenarios {
+test "--costs-csv lists the coupons that a group leaves out" {
   rows = """
     1,ann,ordinary,coupon,HELLO,-2.00,
     5,bob,ordinary,coupon,FRIEND,-3.00,
 
     """
-  with_tool(() => {
-    write_file("shop", welcome_shop)
-    expect run_command("--costs-csv shop -", input: welcome_sessions)
-      == CommandResult { exit_code: 1, stdout: csv_header + rows }
-  })
+  expect run_cart("--costs-csv", welcome_sessions, shop_with_group())
+    == CommandResult { exit_code: 1, stdout: csv_header + rows }
 }
 
-test "--details shows a group's coupons taking each other's place" with scenarios {
+test "--details shows a group's coupons taking each other's place" {
   input = "session dev\nadd 1 MUG\nadd 1 TEA\ncoupon FRIEND\ncoupon WELCOME\ncoupon HELLO\n"
     + "add 1 POT\nremove 1 POT\ndrop HELLO\n"
   expected = """
@@ -446,23 +393,19 @@ test "--details shows a group's coupons taking each other's place" with scenario
     1 session: agree 0, ordinary 0, history 1, both 0
 
     """
-  with_tool(() => {
-    write_file("shop", welcome_shop)
-    expect run_command("--details --costs shop -", input: input)
-      == CommandResult { exit_code: 1, stdout: expected }
-  })
+  expect run_cart("--details --costs", input, shop_with_group())
+    == CommandResult { exit_code: 1, stdout: expected }
 }
 
-test "a group's coupon is taken off at its own priority, and stacks with other groups"
-    with scenarios {
-  shop = `{ "products": [{ "sku": "TEA", "price": 4.50 }, { "sku": "MUG", "price": 9.00 },`
-    + `{ "sku": "POT", "price": 24.00 }], "coupons": [`
-    + `{ "code": "WELCOME", "group": "welcome", "priority": 5, "off": { "amount": 5.00 },`
-    + `  "min_spend": 30.00 },`
-    + `{ "code": "TENOFF", "priority": 4, "off": { "percent": 10 } },`
-    + `{ "code": "HELLO", "group": "welcome", "priority": 3, "off": { "amount": 2.00 } },`
-    + `{ "code": "STAFF", "group": "Welcome", "priority": 2, "off": { "amount": 1.00 } },`
-    + `{ "code": "SORRY", "priority": 1, "off": { "amount": 0.50 } }] }`
+test "a group's coupon is taken off at its own priority, and stacks with other groups" {
+  var shop = tea_shop()
+  shop.coupons = [
+    Coupon { code: "WELCOME", group: "welcome", priority: 5, off: :amount(5), min_spend: 30 },
+    Coupon { code: "TENOFF", priority: 4, off: :percent(10) },
+    Coupon { code: "HELLO", group: "welcome", priority: 3, off: :amount(2) },
+    Coupon { code: "STAFF", group: "Welcome", priority: 2, off: :amount(1) },
+    Coupon { code: "SORRY", priority: 1, off: :amount(0.50) },
+  ]
   input = "session eve\nadd 1 POT\ncoupon WELCOME\ncoupon TENOFF\ncoupon HELLO\n"
     + "coupon STAFF\ncoupon SORRY\n"
   expected = """
@@ -492,17 +435,19 @@ test "a group's coupon is taken off at its own priority, and stacks with other g
     1 session: agree 0, ordinary 0, history 1, both 0
 
     """
-  with_tool(() => {
-    write_file("shop", shop)
-    expect run_command("--details --costs shop -", input: input)
-      == CommandResult { exit_code: 1, stdout: expected }
-  })
+  expect run_cart("--details --costs", input, shop)
+    == CommandResult { exit_code: 1, stdout: expected }
 }
 
-test "a coupon only takes over its group once it saves something" with scenarios {
-  shop = `{ "products": [{ "sku": "PIN", "price": 0.40 }], "coupons": [`
-    + `{ "code": "ONE", "group": "small", "priority": 2, "off": { "percent": 1 } },`
-    + `{ "code": "DIME", "group": "small", "priority": 1, "off": { "amount": 0.10 } }] }`
+test "a coupon only takes over its group once it saves something" {
+  shop = Shop {
+    products: products([("PIN", 0.40)]),
+    coupons: [
+      Coupon { code: "ONE", group: "small", priority: 2, off: :percent(1) },
+      Coupon { code: "DIME", group: "small", priority: 1, off: :amount(0.10) },
+    ],
+  }
+
   input = "session fay\nadd 1 PIN\ncoupon ONE\ncoupon DIME\nadd 1 PIN\n"
   expected = """
     == Step by step ==
@@ -535,29 +480,18 @@ test "a coupon only takes over its group once it saves something" with scenarios
     1 session: agree 0, ordinary 1, history 0, both 0
 
     """
-  with_tool(() => {
-    write_file("shop", shop)
-    expect run_command("--details --costs shop -", input: input)
-      == CommandResult { exit_code: 1, stdout: expected }
-  })
+  expect run_cart("--details --costs", input, shop)
+    == CommandResult { exit_code: 1, stdout: expected }
 }
 
-test "a shop whose group is two words is refused" with scenarios {
-  shop = `{ "products": [{ "sku": "TEA", "price": 4.50 }, { "sku": "MUG", "price": 9.00 },`
-    + `{ "sku": "POT", "price": 24.00 }],`
-    + `"coupons": [{ "code": "HELLO", "group": "new shoppers", "off": { "amount": 2.00 } }] }`
-  with_tool(() => {
-    write_file("shop", shop)
-    ran = run_command("shop -", input: "session gil\nadd 1 POT\n")
-    expect ran.exit_code == 2 and ran.stdout == ""
-    expect ran.stderr.contains("must be one word, with no comma")
-  })
+test "a shop whose group is two words is refused" {
+  shop = example_shop.replace(`"FIVER",`, `"FIVER", "group": "new shoppers",`)
+  ran = run_on_files("shop sessions", shop: shop)
+  expect ran.exit_code == 2 and ran.stdout == ""
+  expect ran.stderr.contains("must be one word, with no comma")
 }
 
-const honey_shop: Text = `{ "products": [{ "sku": "HONEY", "price": 6.25 },`
-  + `{ "sku": "SPOON", "price": 2.00 }], "gifts": [{ "sku": "SPOON", "purchase": { "HONEY": 2 } }] }`
-
-test "a log whose lines end in CR is read past its first comment" with scenarios {
+test "a log whose lines end in CR is read past its first comment" {
   expected = """
     == Depends on history ==
 
@@ -571,14 +505,11 @@ test "a log whose lines end in CR is read past its first comment" with scenarios
     1 session: agree 0, ordinary 0, history 1, both 0
 
     """
-  with_tool(() => {
-    write_file("shop", honey_shop)
-    expect run_command("shop -", input: "# log\rsession cleo\radd 2 HONEY\rremove 1 HONEY\r")
-      == CommandResult { exit_code: 1, stdout: expected }
-  })
+  expect run_cart("", "# log\rsession cleo\radd 2 HONEY\rremove 1 HONEY\r")
+    == CommandResult { exit_code: 1, stdout: expected }
 }
 
-test "a log may mix its line ends, and each counts once" with scenarios {
+test "a log may mix its line ends, and each counts once" {
   input = "session ann\r\nadd 2 HONEY\n# she puts one back\rremove 1 HONEY\r\r\n"
     + "session bob\n\radd 3 HONEY\r\n# so does he\rremove 2 HONEY\n"
     + "session cleo\radd 2 HONEY\rremove 1 HONEY"
@@ -588,11 +519,7 @@ test "a log may mix its line ends, and each counts once" with scenarios {
     11,cleo,history,gift,SPOON,,1
 
     """
-  with_tool(() => {
-    write_file("shop", honey_shop)
-    expect run_command("--costs-csv shop -", input: input)
-      == CommandResult { exit_code: 1, stdout: csv_header + rows }
-  })
+  expect run_cart("--costs-csv", input) == CommandResult { exit_code: 1, stdout: csv_header + rows }
 }
 
 // What --costs prints if every session paid what the new cart charges.
@@ -601,77 +528,81 @@ fn no_costs(total: Str, summary: Str) -> Text {
     + "  Overcharged 0.00 in 0 sessions, and undercharged 0.00 in 0 sessions.\n\n{summary}\n"
 }
 
-test "a small basket's history is found when one bundle holds another's goods" with scenarios {
-  shop = `{ "products": [{ "sku": "A", "price": 9.00 }, { "sku": "B", "price": 2.00 },`
-    + `{ "sku": "C", "price": 8.00 }], "bundles": [`
-    + `{ "name": "three", "priority": 3, "goods": { "C": 3 }, "price": 8.00 },`
-    + `{ "name": "all", "priority": 2, "goods": { "A": 1, "B": 1, "C": 1 }, "price": 15.00 },`
-    + `{ "name": "pair", "priority": 1, "goods": { "A": 1, "B": 1 }, "price": 3.00 }] }`
+test "a small basket's history is found when one bundle holds another's goods" {
+  shop = Shop {
+    products: products([("A", 9), ("B", 2), ("C", 8)]),
+    bundles: [
+      Bundle { name: "three", priority: 3, goods: goods([("C", 3)]), price: 8 },
+      Bundle { name: "all", priority: 2, goods: goods([("A", 1), ("B", 1), ("C", 1)]), price: 15 },
+      Bundle { name: "pair", priority: 1, goods: goods([("A", 1), ("B", 1)]), price: 3 },
+    ],
+  }
+
   expected = no_costs("11.00", "1 session: agree 0, ordinary 0, history 1, both 0")
-  with_tool(() => {
-    write_file("shop", shop)
-    expect run_command("--costs shop -", input: "session ann\nadd 1 A\nadd 1 B\nadd 3 C\n")
-      == CommandResult { exit_code: 1, stdout: expected }
-  })
+  expect run_cart("--costs", "session ann\nadd 1 A\nadd 1 B\nadd 3 C\n", shop)
+    == CommandResult { exit_code: 1, stdout: expected }
 }
 
-test "a small basket's history is found when bundles tie, or a bulk price changes a saving"
-    with scenarios {
-  shop = `{ "products": [{ "sku": "TEA", "price": 5.00 }, { "sku": "MUG", "price": 9.00 },`
-    + `{ "sku": "A", "price": 9.00 },`
-    + `{ "sku": "B", "price": 9.00, "bulk": [{ "at_least": 3, "price": 8.00 }] }], "bundles": [`
-    + `{ "name": "mugs", "priority": 3, "goods": { "MUG": 2 }, "price": 12.00 },`
-    + `{ "name": "teas", "priority": 2, "goods": { "TEA": 3 }, "price": 11.00 },`
-    + `{ "name": "cuppa", "priority": 1, "goods": { "MUG": 1, "TEA": 1 }, "price": 9.00 },`
-    + `{ "name": "three", "priority": 5, "goods": { "A": 3 }, "price": 24.00 },`
-    + `{ "name": "mixed", "priority": 4, "goods": { "A": 1, "B": 2 }, "price": 24.00 }] }`
+test "a small basket's history is found when bundles tie, or a bulk price changes a saving" {
+  shop = Shop {
+    products: products([("TEA", 5), ("MUG", 9), ("A", 9)])
+      + [Product { sku: "B", price: 9, bulk: [BulkPrice { at_least: 3, price: 8 }] }],
+    bundles: [
+      Bundle { name: "mugs", priority: 3, goods: goods([("MUG", 2)]), price: 12 },
+      Bundle { name: "teas", priority: 2, goods: goods([("TEA", 3)]), price: 11 },
+      Bundle { name: "cuppa", priority: 1, goods: goods([("MUG", 1), ("TEA", 1)]), price: 9 },
+      Bundle { name: "three", priority: 5, goods: goods([("A", 3)]), price: 24 },
+      Bundle { name: "mixed", priority: 4, goods: goods([("A", 1), ("B", 2)]), price: 24 },
+    ],
+  }
+
   input = "session bob\nadd 4 TEA\nadd 2 MUG\nsession cleo\nadd 3 A\nadd 3 B\n"
     + "session dev\nadd 2 MUG\nadd 1 A\n"
   expected = no_costs("97.00", "3 sessions: agree 1, ordinary 0, history 2, both 0")
-  with_tool(() => {
-    write_file("shop", shop)
-    expect run_command("--costs shop -", input: input)
-      == CommandResult { exit_code: 1, stdout: expected }
-  })
+  expect run_cart("--costs", input, shop) == CommandResult { exit_code: 1, stdout: expected }
 }
 
-test "a small basket's history is found when a minimum is only passed before a bulk price"
-    with scenarios {
-  shop = `{ "products": [{ "sku": "TEA", "price": 10.00,`
-    + `"bulk": [{ "at_least": 5, "price": 7.00 }] }],`
-    + `"coupons": [{ "code": "FIVER", "off": { "amount": 5.00 }, "min_spend": 38.00 }] }`
+test "a small basket's history is found when a minimum is only passed before a bulk price" {
+  shop = Shop {
+    products: [Product { sku: "TEA", price: 10, bulk: [BulkPrice { at_least: 5, price: 7 }] }],
+    coupons: [Coupon { code: "FIVER", off: :amount(5), min_spend: 38 }],
+  }
+
   input = "session eve\ncoupon FIVER\nadd 5 TEA\nsession fay\ncoupon FIVER\nadd 3 TEA\n"
   expected = no_costs("65.00", "2 sessions: agree 1, ordinary 0, history 1, both 0")
-  with_tool(() => {
-    write_file("shop", shop)
-    expect run_command("--costs shop -", input: input)
-      == CommandResult { exit_code: 1, stdout: expected }
-  })
+  expect run_cart("--costs", input, shop) == CommandResult { exit_code: 1, stdout: expected }
 }
 
-test "a small basket's mismatch isn't ordinary if some split avoids it" with scenarios {
-  shop = `{ "products": [{ "sku": "A", "price": 8.00, "bulk": [{ "at_least": 3, "price": 7.00 }] },`
-    + `{ "sku": "B", "price": 9.00, "bulk": [{ "at_least": 3, "price": 8.00 }] },`
-    + `{ "sku": "C", "price": 5.00 }], "bundles": [`
-    + `{ "name": "all", "priority": 3, "goods": { "A": 1, "B": 1, "C": 1 }, "price": 19.00 },`
-    + `{ "name": "pair", "priority": 2, "goods": { "C": 2 }, "price": 8.00 },`
-    + `{ "name": "four", "priority": 1, "goods": { "A": 1, "B": 3 }, "price": 31.00 }] }`
+test "a small basket's mismatch isn't ordinary if some split avoids it" {
+  shop = Shop {
+    products: [
+      Product { sku: "A", price: 8, bulk: [BulkPrice { at_least: 3, price: 7 }] },
+      Product { sku: "B", price: 9, bulk: [BulkPrice { at_least: 3, price: 8 }] },
+      Product { sku: "C", price: 5 },
+    ],
+    bundles: [
+      Bundle { name: "all", priority: 3, goods: goods([("A", 1), ("B", 1), ("C", 1)]), price: 19 },
+      Bundle { name: "pair", priority: 2, goods: goods([("C", 2)]), price: 8 },
+      Bundle { name: "four", priority: 1, goods: goods([("A", 1), ("B", 3)]), price: 31 },
+    ],
+  }
+
   rows = """
     1,gil,history,bundle,all,2.00,
     1,gil,history,bundle,four,-1.00,
     1,gil,history,bundle,pair,-2.00,
 
     """
-  with_tool(() => {
-    write_file("shop", shop)
-    expect run_command("--costs-csv shop -", input: "session gil\nadd 2 C\nadd 3 B\nadd 1 A\n")
-      == CommandResult { exit_code: 1, stdout: csv_header + rows }
-  })
+  expect run_cart("--costs-csv", "session gil\nadd 2 C\nadd 3 B\nadd 1 A\n", shop)
+    == CommandResult { exit_code: 1, stdout: csv_header + rows }
 }
 
-test "each way of adding up to six units and coupons counts once among the orders" with scenarios {
-  shop = `{ "products": [{ "sku": "PIN", "price": 1.03 }],`
-    + `"coupons": [{ "code": "TENOFF", "off": { "percent": 10 } }] }`
+test "each way of adding up to six units and coupons counts once among the orders" {
+  shop = Shop {
+    products: products([("PIN", 1.03)]),
+    coupons: [Coupon { code: "TENOFF", off: :percent(10) }],
+  }
+
   input = "session hal\nadd 2 PIN\ncoupon TENOFF\nsession ida\nadd 5 PIN\ncoupon TENOFF\n"
     + "session jo\nadd 6 PIN\ncoupon TENOFF\n"
   expected = """
@@ -698,29 +629,27 @@ test "each way of adding up to six units and coupons counts once among the order
     3 sessions: agree 0, ordinary 3, history 0, both 0
 
     """
-  with_tool(() => {
-    write_file("shop", shop)
-    expect run_command("shop -", input: input) == CommandResult { exit_code: 1, stdout: expected }
-  })
+  expect run_cart("", input, shop) == CommandResult { exit_code: 1, stdout: expected }
 }
 
-test "--costs says what the order of a meal deal's goods cost" with scenarios {
-  var products = List<Text>(), bundles = List<Text>(), office = "session office\n"
+test "--costs says what the order of a meal deal's goods cost" {
+  var shop = Shop { products: [] }, office = "session office\n"
   for (course, cents) in [("MAIN", 300), ("SNACK", 100), ("DRINK", 100)] {
     for n in 0..3 {
-      price = Money.units(cents + 50 * n)
-      products.push("\{ \"sku\": \"{course}{n}\", \"price\": {price} }")
+      shop.products.push(Product { sku: "{course}{n}", price: Money.units(cents + 50 * n) })
       office += "add 1 {course}{n}\n"
     }
   }
 
   for n in 0..27 {
     meal = ["MAIN{n / 9}", "SNACK{n / 3 % 3}", "DRINK{n % 3}"]
-    goods = meal.map(sku => "\"{sku}\": 1").join(", ")
-    bundles.push("\{ \"name\": \"{meal.join("-")}\", \"goods\": \{ {goods} }, \"price\": 5 }")
+    shop.bundles.push(Bundle {
+      name: meal.join("-"),
+      goods: Map.of(meal, sku => (sku, 1)),
+      price: 5,
+    })
   }
 
-  shop = "\{ \"products\": [{products.join(", ")}], \"bundles\": [{bundles.join(", ")}] }"
   input =
     office + "session lee\nadd 1 MAIN2\nadd 1 SNACK2\nadd 1 DRINK2\nadd 1 MAIN1\nadd 1 SNACK1\n"
   expected = """
@@ -741,9 +670,5 @@ test "--costs says what the order of a meal deal's goods cost" with scenarios {
     2 sessions: agree 1, ordinary 0, history 1, both 0
 
     """
-  with_tool(() => {
-    write_file("shop", shop)
-    expect run_command("--costs shop -", input: input)
-      == CommandResult { exit_code: 1, stdout: expected }
-  })
+  expect run_cart("--costs", input, shop) == CommandResult { exit_code: 1, stdout: expected }
 }
