@@ -9,6 +9,14 @@ pub const example_shop: [u8] = embed "../examples/shop.json"
 // The shop that README.md uses.
 pub fn tea_shop() -> Shop { Shop.read(example_shop) }
 
+// Two mugs or two teas are a bundle too, though a mug and a tea come first.
+pub fn shop_with_pairs() -> Shop {
+  var shop = tea_shop()
+  shop.bundles.push(Bundle { name: "two-mugs", goods: goods([("MUG", 2)]), price: 17.50 })
+  shop.bundles.push(Bundle { name: "two-teas", goods: goods([("TEA", 2)]), price: 8.50 })
+  shop
+}
+
 // The tea shop, with one group of coupons. FRIEND would save more than HELLO, but has the lower
 // priority.
 pub fn shop_with_group() -> Shop {

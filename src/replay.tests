@@ -1,5 +1,7 @@
 import random
-import ./helpers { Code, Few, Move, ShopSketch, Sku, WideMove, WideSketch, tea_shop }
+import ./helpers {
+  Code, Few, Move, ShopSketch, Sku, WideMove, WideSketch, shop_with_pairs, tea_shop,
+}
 import ./orders { orders_to_try }
 import ./sessions { line_for, read_sessions }
 import ./shop { Amount, BulkPrice, Bundle, Coupon, Gift, Money, Product, Quantity }
@@ -83,14 +85,6 @@ test "history is found in a basket that has too many orders to try" {
     "add 1 POT, add 2 TEA, add 1 MUG, add 1 HONEY, add 1 SPOON, coupon TENOFF, coupon FIVER"
   )
   expect finding.verdict.depends_on_history and finding.orders_tried == 16
-}
-
-// Two mugs or two teas are a bundle too, though a mug and a tea come first.
-fn shop_with_pairs() -> Shop {
-  var shop = tea_shop()
-  shop.bundles.push(Bundle { name: "two-mugs", goods: Map.of_pairs([("MUG", 2)]), price: 17.50 })
-  shop.bundles.push(Bundle { name: "two-teas", goods: Map.of_pairs([("TEA", 2)]), price: 8.50 })
-  shop
 }
 
 // The spoons make a basket too large to be refilled in every way, and are in no promotion.
