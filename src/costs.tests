@@ -1,5 +1,4 @@
-import ./helpers { bill, bundle, coupon }
-import ./legacy { Discount }
+import ./helpers { Savings, bill, bundle, coupon, discounts_for, promotions }
 
 fn listed(costs: [Cost]) -> Text {
   costs.map(cost => "{cost.promotion} {cost.amount}").join(", ")
@@ -68,24 +67,9 @@ test "gifts are counted in units, whatever the totals" {
   ]
 }
 
-// Small savings, so that bills often tie. They're for these promotions, which are in order.
-type Saving = Int where 0 <= it <= 2
-type Savings = [Saving; 4]
-
-const promotions: List<(Kind, Text)> = [
-  (:bundle, "B"),
-  (:bundle, "a"),
-  (:coupon, "A"),
-  (:coupon, "a"),
-]
-
-// A cart lists its discounts as they were taken, and leaves out those that save nothing.
+// A cart leaves out the discounts that save nothing.
 fn bill_with(savings: Savings) -> Bill {
-  bill([1, 0, 3, 2].filter(at => savings[at] > 0).map(at => Discount {
-    kind: promotions[at].0,
-    name: promotions[at].1,
-    amount: Money(savings[at]),
-  }))
+  bill(discounts_for(savings).filter(discount => discount.amount > 0))
 }
 
 fn model_gaps(from: Savings, to: Savings) -> Text {

@@ -1,12 +1,11 @@
-import ./helpers { tea_shop }
+import ./helpers { basket_in, tea_shop }
 import ./pricing { price }
 import ./sessions { line_for }
 
 // The fills of a basket in the tea shop that aren't one of the orders of its whole lines.
 fn further_fills(contents: [(Name, Quantity)], coupons: [Name] = []) -> List<Text> {
   shop = tea_shop()
-  lines = contents.map(((sku, quantity)) => Line { sku, quantity, unit_price: 20 })
-  basket = Basket.of(lines, coupons) else panic("the products differ")
+  basket = basket_in(shop, contents, coupons)
   fills_to_try(shop, basket, price(shop, basket))[orders_to_try(basket.entries()).size..]
     .map(changes => changes.map(change => line_for(change)).join(", "))
 }

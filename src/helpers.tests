@@ -1,5 +1,6 @@
 // What the tests of several modules share.
-import ./legacy { Bill, Change, Discount }
+import ./basket { Basket, Line }
+import ./legacy { Bill, Change, Discount, Kind }
 import ./shop {
   Amount, BulkPrice, Bundle, Coupon, Gift, Goods, Money, Name, Percent, Product, Quantity, Shop,
 }
@@ -35,12 +36,43 @@ pub fn products(prices: [(Name, Amount)]) -> List<Product> {
 
 pub fn goods(wanted: [(Name, Quantity)]) -> Goods { Map.of_pairs(wanted) }
 
+// A basket of the shop's products, at their usual prices.
+pub fn basket_in(shop: Shop, contents: [(Name, Quantity)], coupons: [Name]) -> Basket {
+  lines = contents.map(((sku, quantity)) => {
+    product = shop.products.first_where(product => product.sku == sku) else panic("it's sold")
+    Line { sku, quantity, unit_price: product.price }
+  })
+
+  Basket.of(lines, coupons) else panic("the products differ")
+}
+
 pub fn bundle(name: Name, amount: Amount) -> Discount { Discount { kind: :bundle, name, amount } }
 
 pub fn coupon(name: Name, amount: Amount) -> Discount { Discount { kind: :coupon, name, amount } }
 
 pub fn bill(discounts: List<Discount>, subtotal: Amount = 100) -> Bill {
   Bill { total: subtotal - discounts.sum(discount => discount.amount), discounts, gifts: [] }
+}
+
+// In promotion order. Some share a name, and some differ only by case.
+pub const promotions: List<(Kind, Name)> = [
+  (:bundle, "B"),
+  (:bundle, "a"),
+  (:coupon, "A"),
+  (:coupon, "a"),
+]
+
+// What each of those promotions saves. The amounts are small, so that bills often tie.
+pub type Saving = Int where 0 <= it <= 3
+pub type Savings = [Saving; 4]
+
+// A cart lists its discounts as they were taken, which needn't be in promotion order.
+pub fn discounts_for(savings: Savings) -> List<Discount> {
+  [1, 0, 3, 2].map(at => Discount {
+    kind: promotions[at].0,
+    name: promotions[at].1,
+    amount: Money(savings[at]),
+  })
 }
 
 // Generated shops and sessions use few names and small numbers, so that promotions often compete.

@@ -1,4 +1,4 @@
-import ./helpers { Cents, Few, Move, ShopSketch, Sku, tea_shop }
+import ./helpers { Cents, Few, Move, ShopSketch, Sku, bundle, coupon, tea_shop }
 import ./shop { BulkPrice, Bundle, Goods, Money, Product }
 
 fn open_store() -> Store {
@@ -89,23 +89,17 @@ fn old_bill(changes: [Change], shop: Shop = tea_shop()) -> Bill {
 }
 
 test "the first bundle to be complete keeps its units" {
-  expect old_bill([:add("POT", 1), :add("TEA", 2), :add("MUG", 1)]) == Bill {
-    total: 36,
-    discounts: [Discount { kind: :bundle, name: "tea-party", amount: 6 }],
-    gifts: [],
-  }
+  expect old_bill([:add("POT", 1), :add("TEA", 2), :add("MUG", 1)])
+    == Bill { total: 36, discounts: [bundle("tea-party", 6)], gifts: [] }
 
-  expect old_bill([:add("MUG", 1), :add("TEA", 2), :add("POT", 1)]) == Bill {
-    total: 40.50,
-    discounts: [Discount { kind: :bundle, name: "cuppa", amount: 1.50 }],
-    gifts: [],
-  }
+  expect old_bill([:add("MUG", 1), :add("TEA", 2), :add("POT", 1)])
+    == Bill { total: 40.50, discounts: [bundle("cuppa", 1.50)], gifts: [] }
 }
 
 test "bundles that are complete at once go by priority and name, if they save something" {
   changes: List<Change> = [:add("MUG", 1), :add("POT", 1), :add("TEA", 2)]
-  cuppa: List<Discount> = [Discount { kind: :bundle, name: "cuppa", amount: 1.50 }]
-  expect old_bill(changes).discounts == [Discount { kind: :bundle, name: "tea-party", amount: 6 }]
+  cuppa: List<Discount> = [bundle("cuppa", 1.50)]
+  expect old_bill(changes).discounts == [bundle("tea-party", 6)]
 
   var tied = tea_shop(), no_saving = tea_shop()
   tied.bundles[0].priority = tied.bundles[1].priority
@@ -116,10 +110,8 @@ test "bundles that are complete at once go by priority and name, if they save so
 test "a bill tells a bundle from a coupon of the same name" {
   var shop = tea_shop()
   shop.coupons[0].code = "cuppa"
-  expect old_bill([:add("MUG", 1), :add("TEA", 1), :coupon("cuppa")], shop).discounts == [
-    Discount { kind: :bundle, name: "cuppa", amount: 1.50 },
-    Discount { kind: :coupon, name: "cuppa", amount: 1.20 },
-  ]
+  expect old_bill([:add("MUG", 1), :add("TEA", 1), :coupon("cuppa")], shop).discounts
+    == [bundle("cuppa", 1.50), coupon("cuppa", 1.20)]
 }
 
 test "a bundle only detaches with the last of a product" {
@@ -169,16 +161,16 @@ data Attached { bundle: Bundle, times: Int, saving: Money }
 fn line_of(lines: [Line], sku: Str) -> Line? { lines.first_where(line => line.sku == sku) }
 
 fn PlainBundles.after_add(edit self, shop: Shop, lines: [Line], added: Name) {
-  for bundle in shop.bundles.sorted_by(bundle => (-bundle.priority, bundle.name[..])) {
-    sets = bundle.goods.map(
+  for offer in shop.bundles.sorted_by(each => (-each.priority, each.name[..])) {
+    sets = offer.goods.map(
       (sku, n) => ((line_of(lines, sku)?.quantity else 0) - (@bundled.get(sku) else 0)) / n
     )
     times = sets.min() else panic("a bundle has goods")
-    saving = lines.sum(line => line.unit_price * (bundle.goods.get(line.sku) else 0)) - bundle.price
-    if not bundle.goods.has(added) or times == 0 or saving <= 0 { continue }
+    saving = lines.sum(line => line.unit_price * (offer.goods.get(line.sku) else 0)) - offer.price
+    if not offer.goods.has(added) or times == 0 or saving <= 0 { continue }
 
-    @attached.push(Attached { bundle, times, saving: saving * times })
-    for sku, n in bundle.goods { @bundled.get_or_insert(sku, 0) += n * times }
+    @attached.push(Attached { bundle: offer, times, saving: saving * times })
+    for sku, n in offer.goods { @bundled.get_or_insert(sku, 0) += n * times }
   }
 }
 
@@ -201,7 +193,7 @@ fn PlainBundles.discounts(self, lines: [Line]) -> List<Discount> {
   var to_pay: Money = lines.sum(line => line.cost()), discounts = List<Discount>()
   for name, saving in savings {
     amount = min(saving, to_pay)
-    if amount > 0 { discounts.push(Discount { kind: :bundle, name, amount }) }
+    if amount > 0 { discounts.push(bundle(name, amount)) }
     to_pay -= amount
   }
 

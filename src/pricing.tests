@@ -1,4 +1,4 @@
-import ./helpers { tea_shop }
+import ./helpers { basket_in, goods, tea_shop }
 import ./shop { Name, Quantity }
 
 // Prices a basket of the tea shop's products, at their usual prices.
@@ -7,12 +7,7 @@ fn receipt_for(
   coupons: [Name] = [],
   shop: Shop = tea_shop(),
 ) -> Receipt {
-  lines = contents.map(((sku, quantity)) => {
-    product = shop.products.first_where(product => product.sku == sku) else panic("it's sold")
-    Line { sku, quantity, unit_price: product.price }
-  })
-
-  price(shop, Basket.of(lines, coupons) else panic("the products differ"))
+  price(shop, basket_in(shop, contents, coupons))
 }
 
 fn Receipt.bundle_names(self) -> List<Text> { @bundles.map(use => "{use.times} {use.bundle.name}") }
@@ -51,7 +46,7 @@ test "a spare cent goes to the largest remainder, and in a tie to the first SKU"
 
 test "a bundle's spare cent goes to the first of its own SKUs, however it lists them" {
   var shop = tea_shop()
-  shop.bundles[1].goods = Map.of_pairs([("TEA", 2), ("MUG", 1)])
+  shop.bundles[1].goods = goods([("TEA", 2), ("MUG", 1)])
   shop.bundles[1].price = 17.97
   expect receipt_for([("TEA", 3), ("MUG", 1), ("HONEY", 1)], shop: shop).discounts()
     == ["HONEY 0.00", "MUG 0.02", "TEA 0.01"]
@@ -105,8 +100,8 @@ test "a gift needs its whole purchase, and is given once" {
 
 test "two gifts of one product are two free units, and each leaves with its own purchase" {
   var shop = tea_shop()
-  shop.gifts.push(Gift { sku: "SPOON", purchase: Map.of_pairs([("POT", 1)]) })
-  shop.gifts.push(Gift { sku: "MUG", purchase: Map.of_pairs([("POT", 1)]) })
+  shop.gifts.push(Gift { sku: "SPOON", purchase: goods([("POT", 1)]) })
+  shop.gifts.push(Gift { sku: "MUG", purchase: goods([("POT", 1)]) })
   expect receipt_for([("HONEY", 2), ("POT", 1)], shop: shop).gifts == ["MUG", "SPOON", "SPOON"]
   expect receipt_for([("HONEY", 1), ("POT", 1)], shop: shop).gifts == ["MUG", "SPOON"]
 }

@@ -1,5 +1,5 @@
-import ./helpers { bill, bundle, coupon }
-import ./legacy { Bill, Discount, Kind }
+import ./helpers { Savings, bill, bundle, coupon, discounts_for, promotions }
+import ./legacy { Bill, Discount }
 import ./shop { Amount }
 
 fn history(given: List<Discount>, due: List<Discount>, subtotal: Amount = 100) -> Costs {
@@ -102,26 +102,18 @@ test "a net amount has the same limit below zero" {
   ]) fails TooLarge { figure: "the cost of history" }
 }
 
-// Whole amounts from 0 to 3, for a bundle and a coupon that share a name.
-type Saving = Int where 0 <= it <= 3
-type Savings = (Saving, Saving)
-
-fn discounts(savings: Savings) -> List<Discount> {
-  [bundle("a", Money(savings.0)), coupon("a", Money(savings.1))]
-}
-
 test "the rows match a plain model, and add up to the totals" (bills: List<(Savings, Savings)>) {
-  sessions = bills.map(((given, due)) => history(discounts(given), discounts(due)))
+  sessions = bills.map(((given, due)) => history(discounts_for(given), discounts_for(due)))
   tallies = tally_promotions(sessions.map(costs => costs.history))
   expect tallies.sum(row => row.too_little - row.too_much) == Totals.of(sessions).history
 
   var expected = List<Tally>()
-  for kind in [Kind.bundle, :coupon] {
-    promotion = Promotion { kind, name: "a" }
+  for place, (kind, name) in promotions {
+    promotion = Promotion { kind, name }
     var row = Tally { promotion, sessions: 0, too_little: 0, too_much: 0, worst: 0 }, largest = 0
     for at, (given, due) in bills {
-      amount = if kind is :bundle { due.0 - given.0 } else { due.1 - given.1 }
-      if amount == 0 or given.0 + given.1 == due.0 + due.1 { continue }
+      amount = due[place] - given[place]
+      if amount == 0 or given.sum() == due.sum() { continue }
       row.sessions += 1
       if amount > 0 { row.too_little += Money(amount) } else { row.too_much -= Money(amount) }
       if amount.abs() > largest {

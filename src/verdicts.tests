@@ -1,10 +1,8 @@
-import ./legacy { Discount }
+import ./helpers { bill, coupon }
 import ./shop { Amount }
 
-fn bill(total: Amount) -> Bill { Bill { total, discounts: [], gifts: [] } }
-
 fn judged(old_total: Amount, new_total: Amount, refills: [Amount]) -> (Verdict, Int?) {
-  judgment = judge(bill(old_total), bill(new_total), refills.map(total => bill(total)))
+  judgment = judge(bill([], old_total), bill([], new_total), refills.map(total => bill([], total)))
   (judgment.verdict, judgment.witness)
 }
 
@@ -18,9 +16,6 @@ test "a shopper who happened to get the new bill still depended on history" {
 }
 
 test "a gift changes the deal, and the name of a discount doesn't" {
-  expect not is_same_deal(bill(5), Bill { ..bill(5), gifts: ["SPOON"] })
-  expect is_same_deal(bill(5), Bill {
-    ..bill(5),
-    discounts: [Discount { kind: :coupon, name: "X", amount: 1 }],
-  })
+  expect not is_same_deal(bill([], 5), Bill { ..bill([], 5), gifts: ["SPOON"] })
+  expect is_same_deal(bill([], 5), bill([coupon("X", 1)], 6))
 }
