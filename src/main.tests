@@ -75,6 +75,12 @@ test "files that can't be used are refused" {
     == refused("shop: a promotion names JAM, which isn't a product")
 }
 
+test "a shop is refused if two SKUs differ only by case" {
+  shop = Shop { products: products([("TEA", 4.50), ("tea", 4)]) }
+  expect run_cart("", "session kim\nadd 1 TEA\n", shop)
+    == refused("shop: there's more than one product named tea")
+}
+
 test "a step that can't be taken stops the run" {
   (line, reason) = each(
     ("add 1 CAKE", "the shop has no such product"),
@@ -92,11 +98,17 @@ test "the sessions before a refused step aren't reported either" {
     == refused("line 5: remove 1 MUG: the cart doesn't have that many")
 }
 
+test "removing more than the cart has stops the run, though it has some" {
+  input = "session ida\nadd 3 MUG\ncoupon FIVER\nsession jo\nadd 1 TEA\nremove 2 TEA\n"
+  expect run_cart("--details", input)
+    == refused("line 6: remove 2 TEA: the cart doesn't have that many")
+}
+
 test "a figure past the limit stops --costs, and nothing else" {
   shop = Shop { products: products([("PIN", 0.01)]) }
   input = "session ann\nadd 9223372036854775807 PIN\nsession bob\nadd 1 PIN\n"
   for options in ["--costs", "--details --costs"] {
-    expect run_cart("{options}", input, shop)
+    expect run_cart(options, input, shop)
       == refused("the new cart's total would pass the limit of 92233720368547758.07")
   }
 
