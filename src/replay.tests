@@ -6,10 +6,18 @@ import ./orders { orders_to_try }
 import ./sessions { line_for, read_sessions }
 import ./shop { Amount, BulkPrice, Bundle, Coupon, Gift, Money, Product, Quantity }
 
-// Replays a session in the tea shop. Its lines are separated by commas, and numbered from 2.
-fn replayed(lines: Str, shop: Shop = tea_shop()) -> Finding {
-  store = Store.open(shop)
-  replay(shop, store, read_sessions("session s\n" + lines.replace(",", "\n"))[0])
+// A shop, with the old code's copy of it.
+pub type OpenShop { shop: Shop, store: Store }
+
+pub fn OpenShop.new(shop: Shop) -> OpenShop { OpenShop { shop, store: Store.open(shop) } }
+
+// The session's lines are separated by commas, and numbered from 2.
+fn OpenShop.replay_lines(self, lines: Str) -> Finding {
+  replay(@shop, @store, read_sessions("session s\n" + lines.replace(",", "\n"))[0])
+}
+
+pub fn replayed(lines: Str, shop: Shop = tea_shop()) -> Finding {
+  OpenShop(shop).replay_lines(lines)
 }
 
 test "the carts agree where no promotions compete" {
@@ -162,80 +170,92 @@ test "twins are listed together if any one of them got another deal" {
   expect unequal_twins(findings) == [[0, 1, 2]]
 }
 
-// Leaves out the moves that a cart would refuse.
-fn session_of(shop: Shop, store: Store, changes: [Change]) -> Session {
-  var cart = Cart.new(shop, store), session = Session { line_number: 0, name: "s" }
-  for line_number, change in changes {
+// Leaves out the changes that a cart would refuse.
+fn OpenShop.accepted(self, changes: [Change]) -> List<Change> {
+  var cart = Cart.new(@shop, @store), accepted = List<Change>()
+  for change in changes {
     cart.apply(change) catch _ { continue }
-    session.steps.push(Step { line_number, change })
+    accepted.push(change)
   }
 
-  session
+  accepted
 }
 
-// Adds products and coupons that the session lacks, until it has too many to try every order.
-fn widened(shop: Shop, store: Store, session: Session) -> Session {
-  var cart = Cart.new(shop, store), changes = session.steps.map(step => step.change)
-  for change in changes { cart.apply(change) }
+pub fn OpenShop.replay_accepted(self, changes: [Change]) -> Finding {
+  @replay_lines(@accepted(changes).map(change => line_for(change)).join(","))
+}
 
-  missing = shop.products
+// Adds products and coupons that the basket lacks, until it has too many to try every order.
+fn OpenShop.widened(self, changes: [Change]) -> List<Change> {
+  var cart = Cart.new(@shop, @store)
+  for change in @accepted(changes) { cart.apply(change) }
+
+  missing = @shop.products
       .filter(product => not cart.basket.lines.any(line => line.sku == product.sku))
       .map(product => Change.add(product.sku, 2))
-    + shop.coupons
+    + @shop.coupons
       .filter(coupon => not cart.basket.coupons.has(coupon.code))
       .map(coupon => Change.coupon(coupon.code))
   held = cart.basket.lines.size + cart.basket.coupons.size
-  session_of(shop, store, changes + missing.first_items(max(7 - held, 0)))
+  changes + missing.first_items(max(7 - held, 0))
 }
 
-fn old_cart_after(store: Store, changes: [Change]) -> OldCart {
-  var cart = store.empty_cart()
+fn OpenShop.old_cart_after(self, changes: [Change]) -> OldCart {
+  var cart = @store.empty_cart()
   for change in changes { cart.apply(change) }
   cart
 }
 
-fn deal(bill: Bill) -> (Amount, List<Name>) { (bill.total, bill.gifts.sorted()) }
-
-// Fills the old cart itself, and checks the finding against the table of verdicts in README.md.
-fn check_verdict(shop: Shop, store: Store, session: Session, finding: Finding) {
-  old_bill = old_cart_after(store, session.steps.map(step => step.change)).bill()
-  expect finding.old_bill == old_bill
-
-  entries = finding.basket.lines.map(line => Change.add(line.sku, line.quantity))
-    + finding.basket.coupons.map(code => Change.coupon(code))
-  by_whole_lines = orders_to_try(entries.size).map(order => order.map(at => entries[at]))
-  tried = fills_to_try(shop, finding.basket, finding.receipt)
-  expect tried[..by_whole_lines.size] == by_whole_lines and Set.of(tried).size == tried.size
-  check_follows_from(store, tried, finding)
+// Gives each refill to an old cart, which has to end up holding the basket.
+pub fn OpenShop.old_bills_for(self, refills: [List<Change>], basket: Basket) -> List<Bill> {
+  refills.map(refill => {
+    cart = @old_cart_after(refill)
+    expect cart.basket() == basket
+    cart.bill()
+  })
 }
 
-// The finding's counts, verdict and costs are those that these fills give.
-fn check_follows_from(store: Store, tried: [List<Change>], finding: Finding) {
-  old_bill = finding.old_bill
-  var bills = List<Bill>()
-  for changes in tried {
-    cart = old_cart_after(store, changes)
-    expect cart.basket() == finding.basket
-    bills.push(cart.bill())
-  }
+// Fills the old cart itself, with the session's changes and with each refill, and checks all that
+// the finding says about those.
+fn OpenShop.check_against_old_cart(self, changes: [Change], finding: Finding) {
+  expect finding.old_bill == @old_cart_after(@accepted(changes)).bill()
 
-  deals = bills.map(bill => deal(bill))
-  differing = deals.count(each => each != deal(old_bill))
+  refills = fills_to_try(@shop, finding.basket, finding.receipt)
+  expect Set.of(refills).size == refills.size
+  check_whole_lines_come_first(refills, finding.basket)
+
+  bills = @old_bills_for(refills, finding.basket)
+  check_counts_and_verdict(finding, bills)
+  check_costs_and_their_causes(finding, bills)
+}
+
+fn check_whole_lines_come_first(refills: [List<Change>], basket: Basket) {
+  entries = basket.lines.map(line => Change.add(line.sku, line.quantity))
+    + basket.coupons.map(code => Change.coupon(code))
+  by_whole_lines = orders_to_try(entries.size).map(order => order.map(at => entries[at]))
+  expect refills[..by_whole_lines.size] == by_whole_lines
+}
+
+fn deal(bill: Bill) -> (Amount, List<Name>) { (bill.total, bill.gifts.sorted()) }
+
+// This follows the table of verdicts in README.md.
+pub fn check_counts_and_verdict(finding: Finding, refill_bills: [Bill]) {
+  old_deal = deal(finding.old_bill)
+  deals = refill_bills.map(bill => deal(bill))
+  differing = deals.count(each => each != old_deal)
   expect (finding.orders_that_differ, finding.orders_tried) == (differing, deals.size)
   expect finding.verdict
-    == match (differing > 0, (deals + [deal(old_bill)]).has(deal(finding.new_bill))) {
+    == match (differing > 0, (deals + [old_deal]).has(deal(finding.new_bill))) {
       (false, true) => :agree
       (false, false) => :ordinary
       (true, true) => :history
       (true, false) => :both
     }
-
-  check_costs(finding, bills)
 }
 
-fn check_costs(finding: Finding, refills: [Bill]) {
+pub fn check_costs_and_their_causes(finding: Finding, refill_bills: [Bill]) {
   costs = finding.costs
-  expect costs == Costs.of(finding.verdict, finding.old_bill, finding.new_bill, refills)
+  expect costs == Costs.of(finding.verdict, finding.old_bill, finding.new_bill, refill_bills)
   expect (costs.history + costs.ordinary).sum(cost => cost.amount)
     == finding.old_bill.total - finding.new_bill.total
   expect costs.history.is_empty() or finding.verdict.depends_on_history
@@ -243,12 +263,11 @@ fn check_costs(finding: Finding, refills: [Bill]) {
   expect costs.ordinary.is_empty() or finding.verdict.is_ordinary_mismatch
 }
 
-fn check_witness(shop: Shop, store: Store, finding: Finding) {
+fn OpenShop.check_witness_replays(self, finding: Finding) {
   expect finding.verdict.depends_on_history == (finding.witness is not none)
   witness = finding.witness else return
 
-  text = "session w\n" + witness.changes.map(change => line_for(change)).join("\n")
-  other = replay(shop, store, read_sessions(text)[0])
+  other = @replay_lines(witness.changes.map(change => line_for(change)).join(","))
   expect other.basket == finding.basket and other.receipt == finding.receipt
   expect other.old_bill == witness.bill
   expect (other.old_bill.total, other.old_bill.gifts)
@@ -259,23 +278,17 @@ test "a witness can be replayed, to the same basket and new bill, and another ol
   sketch: ShopSketch,
   moves: List<Move>,
 ) {
-  shop = sketch.shop()
-  store = Store.open(shop)
-  check_witness(
-    shop,
-    store,
-    replay(shop, store, session_of(shop, store, moves.map(move => move.change()))),
-  )
+  open = OpenShop(sketch.shop())
+  open.check_witness_replays(open.replay_accepted(moves.map(move => move.change())))
 }
 
 test "every refill holds the basket, and the verdict follows from their deals" (
   sketch: ShopSketch,
   moves: List<Move>,
 ) {
-  shop = sketch.shop()
-  store = Store.open(shop)
-  session = session_of(shop, store, moves.map(move => move.change()))
-  check_verdict(shop, store, session, replay(shop, store, session))
+  open = OpenShop(sketch.shop())
+  changes = moves.map(move => move.change())
+  open.check_against_old_cart(changes, open.replay_accepted(changes))
 }
 
 // Puts each unit and coupon at every place in turn, where a unit may also join its own product.
@@ -316,23 +329,24 @@ test "a small basket's verdict and costs follow from every way of adding it, in 
     :coupon(code) => Change.coupon(code.name)
   })
 
-  store = Store.open(shop)
-  finding = replay(shop, store, session_of(shop, store, changes))
-  check_follows_from(store, ways_to_add(finding.basket), finding)
+  open = OpenShop(shop)
+  finding = open.replay_accepted(changes)
+  bills = open.old_bills_for(ways_to_add(finding.basket), finding.basket)
+  check_counts_and_verdict(finding, bills)
+  check_costs_and_their_causes(finding, bills)
 }
 
 test "sampled orders give a true verdict and witness too" (
   sketch: WideSketch,
   moves: List<WideMove>,
 ) {
-  shop = sketch.shop()
-  store = Store.open(shop)
-  session = widened(shop, store, session_of(shop, store, moves.map(move => move.change())))
-  finding = replay(shop, store, session)
+  open = OpenShop(sketch.shop())
+  changes = open.widened(moves.map(move => move.change()))
+  finding = open.replay_accepted(changes)
   entries = finding.basket.lines.size + finding.basket.coupons.size
   expect entries > 6 and orders_to_try(entries).size == 2 * entries
-  check_verdict(shop, store, session, finding)
-  check_witness(shop, store, finding)
+  open.check_against_old_cart(changes, finding)
+  open.check_witness_replays(finding)
 }
 
 // Reprices a shop so that every bundle saves something, and a percentage seldom leaves a fraction.
@@ -398,11 +412,11 @@ test "a mismatch is only called ordinary if an ordinary fault is behind it" (
   // Two coupons of a group would excuse most baskets, so each is tried without groups too.
   grouped = with_rival_bundles(sketch.shop())
   for shop in [grouped, without_groups(grouped)] {
-    store = Store.open(shop)
+    open = OpenShop(shop)
 
     // The first basket fits in one aisle, and has few enough orders to try them all.
     for changes in [changes_for(shop, units[..3], []), changes_for(shop, units, is_entered)] {
-      finding = replay(shop, store, session_of(shop, store, changes))
+      finding = open.replay_accepted(changes)
       expect not finding.verdict.is_ordinary_mismatch or meets_an_ordinary_fault(shop, finding)
     }
   }
@@ -420,14 +434,14 @@ test "shoppers who add the same goods and get different deals are all told that 
     product.bulk.push(BulkPrice { at_least: bulk_from[at], price: product.price - 0.01 })
   }
 
-  store = Store.open(shop)
-  by_line = replay(shop, store, session_of(shop, store, changes_for(shop, units, [])))
+  open = OpenShop(shop)
+  by_line = open.replay_accepted(changes_for(shop, units, []))
   var by_unit =
     by_line.basket.lines.flat_map(line => List.filled(line.quantity, Change.add(line.sku, 1)))
   var findings: List<Finding> = [by_line], rng = random.new(seed)
   for _ in 0..5 {
     rng.shuffle(edit by_unit)
-    findings.push(replay(shop, store, session_of(shop, store, by_unit)))
+    findings.push(open.replay_accepted(by_unit))
   }
 
   expect findings.all(finding => finding.verdict.depends_on_history)
@@ -450,8 +464,7 @@ test "no price or quantity is large enough to crash a replay" (
     else => move.change()
   })
 
-  store = Store.open(shop)
-  finding = replay(shop, store, session_of(shop, store, changes))
+  finding = OpenShop(shop).replay_accepted(changes)
   expect finding.new_bill.total == finding.receipt.rows.sum(row => row.line.cost() - row.discount)
 }
 
@@ -473,9 +486,7 @@ test "a basket isn't small if it has more free units than an Int holds" {
 test "the largest subtotal is priced to the cent" {
   var shop = tea_shop()
   shop.products[1].price = Money.units(Int.max_value() - 450)
-  store = Store.open(shop)
-  session = read_sessions("session s\nadd 1 MUG\nadd 1 TEA\ncoupon TENOFF")[0]
-  finding = replay(shop, store, session)
+  finding = replayed("add 1 MUG, add 1 TEA, coupon TENOFF", shop)
   expect finding.receipt.subtotal().units == Int.max_value()
   expect finding.verdict == :agree and finding.new_bill.total == 10.80
 }
