@@ -1,7 +1,5 @@
 import random
-import ./helpers {
-  Code, Few, Move, ShopSketch, Sku, WideMove, WideSketch, shop_with_pairs, tea_shop,
-}
+import ./helpers { Move, ShopSketch, WideMove, WideSketch, shop_with_pairs, tea_shop }
 import ./orders { orders_to_try }
 import ./sessions { line_for, read_sessions }
 import ./shop { Amount, BulkPrice, Bundle, Coupon, Gift, Money, Product, Quantity }
@@ -289,51 +287,6 @@ test "every refill holds the basket, and the verdict follows from their deals" (
   open = OpenShop(sketch.shop())
   changes = moves.map(move => move.change())
   open.check_against_old_cart(changes, open.replay_accepted(changes))
-}
-
-// Puts each unit and coupon at every place in turn, where a unit may also join its own product.
-fn ways_to_add(basket: Basket) -> List<List<Change>> {
-  singles = basket.lines.flat_map(line => List.filled(line.quantity, Change.add(line.sku, 1)))
-    + basket.coupons.map(code => Change.coupon(code))
-  var ways: List<List<Change>> = [[]]
-  for single in singles {
-    var longer = Set<List<Change>>()
-    for way in ways {
-      for at in 0..=way.size { longer.add(way[..at] + [single] + way[at..]) }
-      for at, change in way {
-        if change is :add(sku, units) and single == :add(sku, 1) {
-          longer.add(way[..at] + [Change.add(sku, units + 1)] + way[at + 1..])
-        }
-      }
-    }
-
-    ways = longer.keys()
-  }
-
-  ways
-}
-
-type Single = unit(Sku) | coupon(Code)
-
-test "a small basket's verdict and costs follow from every way of adding it, in any shop" (
-  sketch: ShopSketch,
-  bulk_from: [Few; 3],
-  singles: [Single; 6],
-  left_out: Few?,
-) {
-  var shop = sketch.shop()
-  for at, edit product in shop.products { product.bulk[0].at_least = bulk_from[at] + 1 }
-
-  changes = singles[(left_out else 0)..].map(single => match single {
-    :unit(sku) => Change.add(sku.name, 1)
-    :coupon(code) => Change.coupon(code.name)
-  })
-
-  open = OpenShop(shop)
-  finding = open.replay_accepted(changes)
-  bills = open.old_bills_for(ways_to_add(finding.basket), finding.basket)
-  check_counts_and_verdict(finding, bills)
-  check_costs_and_their_causes(finding, bills)
 }
 
 test "sampled orders give a true verdict and witness too" (

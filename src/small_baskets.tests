@@ -1,16 +1,27 @@
 // What refilling a small basket in every way finds.
 import server/scenarios { CommandResult }
-import ./helpers { goods, products }
+import ./basket { Basket }
+import ./helpers { Code, Few, ShopSketch, Sku, goods, products }
+import ./legacy { Change }
 import ./main { run_cart }
 import ./output/costs_csv { csv_header }
-import ./shop { BulkPrice, Bundle, Coupon, Product, Shop }
+import ./replay { OpenShop, check_costs_and_their_causes, check_counts_and_verdict, replayed }
+import ./shop { Amount, BulkPrice, Bundle, Coupon, Product, Shop }
+import ./verdicts { Verdict }
 
-with scenarios
+// For a shopper who paid what the new cart charges, so that only a refill can show history.
+data Outcome { verdict: Verdict, paid: Amount, refill_pays: Amount? = none }
 
-// What --costs prints if every session paid what the new cart charges.
-fn no_costs(total: Str, summary: Str) -> Text {
-  "== Totals ==\n\n  new cart  {total}\n  history    0.00\n  ordinary   0.00\n  old cart  {total}\n"
-    + "  Overcharged 0.00 in 0 sessions, and undercharged 0.00 in 0 sessions.\n\n{summary}\n"
+fn outcome(lines: Str, shop: Shop) -> Outcome {
+  finding = replayed(lines, shop)
+  costs = finding.costs
+  expect costs.old_total == costs.new_total
+  expect costs.history.is_empty() and costs.ordinary.is_empty() and costs.gifts.is_empty()
+  Outcome {
+    verdict: finding.verdict,
+    paid: costs.old_total,
+    refill_pays: finding.witness?.bill.total,
+  }
 }
 
 test "a small basket's history is found when one bundle holds another's goods" {
@@ -23,9 +34,8 @@ test "a small basket's history is found when one bundle holds another's goods" {
     ],
   }
 
-  expected = no_costs("11.00", "1 session: agree 0, ordinary 0, history 1, both 0")
-  expect run_cart("--costs", "session ann\nadd 1 A\nadd 1 B\nadd 3 C\n", shop)
-    == CommandResult { exit_code: 1, stdout: expected }
+  expect outcome("add 1 A, add 1 B, add 3 C", shop)
+    == Outcome { verdict: :history, paid: 11, refill_pays: 31 }
 }
 
 test "a small basket's history is found when bundles tie, or a bulk price changes a saving" {
@@ -41,10 +51,11 @@ test "a small basket's history is found when bundles tie, or a bulk price change
     ],
   }
 
-  input = "session bob\nadd 4 TEA\nadd 2 MUG\nsession cleo\nadd 3 A\nadd 3 B\n"
-    + "session dev\nadd 2 MUG\nadd 1 A\n"
-  expected = no_costs("97.00", "3 sessions: agree 1, ordinary 0, history 2, both 0")
-  expect run_cart("--costs", input, shop) == CommandResult { exit_code: 1, stdout: expected }
+  expect outcome("add 4 TEA, add 2 MUG", shop)
+    == Outcome { verdict: :history, paid: 28, refill_pays: 29 }
+  expect outcome("add 3 A, add 3 B", shop)
+    == Outcome { verdict: :history, paid: 48, refill_pays: 50 }
+  expect outcome("add 2 MUG, add 1 A", shop) == Outcome { verdict: :agree, paid: 21 }
 }
 
 test "a small basket's history is found when a minimum is only passed before a bulk price" {
@@ -53,12 +64,12 @@ test "a small basket's history is found when a minimum is only passed before a b
     coupons: [Coupon { code: "FIVER", off: :amount(5), min_spend: 38 }],
   }
 
-  input = "session eve\ncoupon FIVER\nadd 5 TEA\nsession fay\ncoupon FIVER\nadd 3 TEA\n"
-  expected = no_costs("65.00", "2 sessions: agree 1, ordinary 0, history 1, both 0")
-  expect run_cart("--costs", input, shop) == CommandResult { exit_code: 1, stdout: expected }
+  expect outcome("coupon FIVER, add 5 TEA", shop)
+    == Outcome { verdict: :history, paid: 35, refill_pays: 30 }
+  expect outcome("coupon FIVER, add 3 TEA", shop) == Outcome { verdict: :agree, paid: 30 }
 }
 
-test "a small basket's mismatch isn't ordinary if some split avoids it" {
+test "a small basket's mismatch isn't ordinary if some split avoids it" with scenarios {
   shop = Shop {
     products: [
       Product { sku: "A", price: 8, bulk: [BulkPrice { at_least: 3, price: 7 }] },
@@ -82,7 +93,7 @@ test "a small basket's mismatch isn't ordinary if some split avoids it" {
     == CommandResult { exit_code: 1, stdout: csv_header + rows }
 }
 
-test "each way of adding up to six units and coupons counts once among the orders" {
+test "each way of adding up to six units and coupons counts once among the orders" with scenarios {
   shop = Shop {
     products: products([("PIN", 1.03)]),
     coupons: [Coupon { code: "TENOFF", off: :percent(10) }],
@@ -115,4 +126,49 @@ test "each way of adding up to six units and coupons counts once among the order
 
     """
   expect run_cart("", input, shop) == CommandResult { exit_code: 1, stdout: expected }
+}
+
+// Puts each unit and coupon at every place in turn, where a unit may also join its own product.
+fn ways_to_add(basket: Basket) -> List<List<Change>> {
+  singles = basket.lines.flat_map(line => List.filled(line.quantity, Change.add(line.sku, 1)))
+    + basket.coupons.map(code => Change.coupon(code))
+  var ways: List<List<Change>> = [[]]
+  for single in singles {
+    var longer = Set<List<Change>>()
+    for way in ways {
+      for at in 0..=way.size { longer.add(way[..at] + [single] + way[at..]) }
+      for at, change in way {
+        if change is :add(sku, units) and single == :add(sku, 1) {
+          longer.add(way[..at] + [Change.add(sku, units + 1)] + way[at + 1..])
+        }
+      }
+    }
+
+    ways = longer.keys()
+  }
+
+  ways
+}
+
+type Single = unit(Sku) | coupon(Code)
+
+test "a small basket's verdict and costs follow from every way of adding it, in any shop" (
+  sketch: ShopSketch,
+  bulk_from: [Few; 3],
+  singles: [Single; 6],
+  left_out: Few?,
+) {
+  var shop = sketch.shop()
+  for at, edit product in shop.products { product.bulk[0].at_least = bulk_from[at] + 1 }
+
+  changes = singles[(left_out else 0)..].map(single => match single {
+    :unit(sku) => Change.add(sku.name, 1)
+    :coupon(code) => Change.coupon(code.name)
+  })
+
+  open = OpenShop(shop)
+  finding = open.replay_accepted(changes)
+  bills = open.old_bills_for(ways_to_add(finding.basket), finding.basket)
+  check_counts_and_verdict(finding, bills)
+  check_costs_and_their_causes(finding, bills)
 }

@@ -45,6 +45,23 @@ test "--costs has only its totals if the carts agree, even by other coupons" {
   expect run_cart("--costs", input, shop) == CommandResult { stdout: expected }
 }
 
+test "--costs has only its totals, but exits with 1, if history cost the shopper nothing" {
+  expected = """
+    == Totals ==
+
+      new cart  36.00
+      history    0.00
+      ordinary   0.00
+      old cart  36.00
+      Overcharged 0.00 in 0 sessions, and undercharged 0.00 in 0 sessions.
+
+    1 session: agree 0, ordinary 0, history 1, both 0
+
+    """
+  expect run_cart("--costs", "session ann\nadd 1 POT\nadd 2 TEA\nadd 1 MUG\n")
+    == CommandResult { exit_code: 1, stdout: expected }
+}
+
 test "--costs keeps apart promotions, and sessions, that share a name" {
   var shop = tea_shop()
   shop.bundles[0].name = "party"
