@@ -1,6 +1,6 @@
 // The new cart: the old Python code keeps its items and prices, and pricing does its promotions.
 import ./basket { Basket, Line, order_is_forgotten }
-import ./legacy { Bill, Change, Discount, Items, Refusal, Store }
+import ./legacy { Bill, Change, Discount, Items, Promotion, Refusal, Store }
 import ./pricing { Receipt, price }
 import ./shop { Name, Shop }
 
@@ -76,14 +76,12 @@ pub fn Cart.bill(self) -> Bill {
     == @receipt.rows.sum(row => row.discount.units)
 
   bundles = @receipt.bundles.map(use => Discount {
-    kind: :bundle,
-    name: use.bundle.name,
+    promotion: Promotion { kind: :bundle, name: use.bundle.name },
     amount: use.saving,
   })
 
   coupons = @receipt.coupons.map(use => Discount {
-    kind: :coupon,
-    name: use.coupon.code,
+    promotion: Promotion { kind: :coupon, name: use.coupon.code },
     amount: use.saving,
   })
 

@@ -82,12 +82,7 @@ fn Model.checkout(self, shop: Shop) -> (Bill, Owed) {
     }
 
     if total < before {
-      discounts.push(Discount {
-        kind: :bundle,
-        name: bundle.name,
-        amount: Money.units(before - total),
-      })
-
+      discounts.push(helpers.bundle(bundle.name, Money.units(before - total)))
       take_off(edit owed, before - total, @cents_by_sku(shop, used))
     }
   }
@@ -103,7 +98,7 @@ fn Model.checkout(self, shop: Shop) -> (Bill, Owed) {
 
     total -= off
     if off > 0 {
-      discounts.push(Discount { kind: :coupon, name: coupon.code, amount: Money.units(off) })
+      discounts.push(helpers.coupon(coupon.code, Money.units(off)))
       take_off(edit owed, off, copy owed)
       waiting.retain(other => other.group is none or other.group != coupon.group)
     }

@@ -1,16 +1,7 @@
 // Works out what one session's mismatch cost, for each promotion and each cause.
-import ./legacy { Bill, Discount, Kind }
+import ./legacy { Bill, Discount, Promotion }
 import ./shop { Amount, Money, Name, Quantity }
 import ./verdicts { Verdict }
-
-pub data Promotion { kind: Kind, name: Name }
-
-pub Promotion is Shown {
-  fn text(self) -> Text { "{@kind.name} {@name}" }
-}
-
-// Bundles come before coupons, and each kind goes by name.
-pub fn Promotion.rank(self) -> (Int, Str) { (Int(@kind), @name) }
 
 // It's positive if the old cart gave too little, and negative if it gave too much.
 pub data Cost { promotion: Promotion, amount: Money }
@@ -71,11 +62,7 @@ pub fn Costs.of(verdict: Verdict, old_bill: Bill, new_bill: Bill, refills: [Bill
 }
 
 spec fn cents_saved(discounts: [Discount], promotion: Promotion) -> Int {
-  discounts.sum(each => if each.kind == promotion.kind and each.name == promotion.name {
-    each.amount.units
-  } else {
-    0
-  })
+  discounts.sum(each => if each.promotion == promotion { each.amount.units } else { 0 })
 }
 
 spec fn cents_listed(costs: [Cost], promotion: Promotion) -> Int {
@@ -117,7 +104,7 @@ fn gaps(from: Bill, to: Bill) -> List<Cost> {
       (amounts.get(promotion) else 0).units == cents_saved(to.discounts[..at], promotion)
     }
 
-    amounts.get_or_insert(Promotion { kind: each.kind, name: each.name }, 0) += each.amount
+    amounts.get_or_insert(each.promotion, 0) += each.amount
   }
 
   for at, each in from.discounts {
@@ -129,7 +116,7 @@ fn gaps(from: Bill, to: Bill) -> List<Cost> {
         == cents_saved(to.discounts, promotion) - cents_saved(from.discounts[..at], promotion)
     }
 
-    amounts.get_or_insert(Promotion { kind: each.kind, name: each.name }, 0) -= each.amount
+    amounts.get_or_insert(each.promotion, 0) -= each.amount
   }
 
   in_order(amounts)

@@ -75,7 +75,7 @@ fn bill_with(savings: Savings) -> Bill {
 fn model_gaps(from: Savings, to: Savings) -> Text {
   [0, 1, 2, 3]
     .filter(at => from[at] != to[at])
-    .map(at => "{promotions[at].0.name} {promotions[at].1} {to[at] - from[at]}.00")
+    .map(at => "{promotions[at].kind.name} {promotions[at].name} {to[at] - from[at]}.00")
     .join(", ")
 }
 

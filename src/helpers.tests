@@ -1,6 +1,6 @@
 // What the tests of several modules share.
 import ./basket { Basket, Line }
-import ./legacy { Bill, Change, Discount, Kind }
+import ./legacy { Bill, Change, Discount, Promotion }
 import ./shop {
   Amount, BulkPrice, Bundle, Coupon, Gift, Goods, Money, Name, Percent, Product, Quantity, Shop,
 }
@@ -46,20 +46,24 @@ pub fn basket_in(shop: Shop, contents: [(Name, Quantity)], coupons: [Name]) -> B
   Basket.of(lines, coupons) else panic("the products differ")
 }
 
-pub fn bundle(name: Name, amount: Amount) -> Discount { Discount { kind: :bundle, name, amount } }
+pub fn bundle(name: Name, amount: Amount) -> Discount {
+  Discount { promotion: Promotion { kind: :bundle, name }, amount }
+}
 
-pub fn coupon(name: Name, amount: Amount) -> Discount { Discount { kind: :coupon, name, amount } }
+pub fn coupon(name: Name, amount: Amount) -> Discount {
+  Discount { promotion: Promotion { kind: :coupon, name }, amount }
+}
 
 pub fn bill(discounts: List<Discount>, subtotal: Amount = 100) -> Bill {
   Bill { total: subtotal - discounts.sum(discount => discount.amount), discounts, gifts: [] }
 }
 
 // In promotion order. Some share a name, and some differ only by case.
-pub const promotions: List<(Kind, Name)> = [
-  (:bundle, "B"),
-  (:bundle, "a"),
-  (:coupon, "A"),
-  (:coupon, "a"),
+pub const promotions: List<Promotion> = [
+  Promotion { kind: :bundle, name: "B" },
+  Promotion { kind: :bundle, name: "a" },
+  Promotion { kind: :coupon, name: "A" },
+  Promotion { kind: :coupon, name: "a" },
 ]
 
 // What each of those promotions saves. The amounts are small, so that bills often tie.
@@ -68,11 +72,7 @@ pub type Savings = [Saving; 4]
 
 // A cart lists its discounts as they were taken, which needn't be in promotion order.
 pub fn discounts_for(savings: Savings) -> List<Discount> {
-  [1, 0, 3, 2].map(at => Discount {
-    kind: promotions[at].0,
-    name: promotions[at].1,
-    amount: Money(savings[at]),
-  })
+  [1, 0, 3, 2].map(at => Discount { promotion: promotions[at], amount: Money(savings[at]) })
 }
 
 // Generated shops and sessions use few names and small numbers, so that promotions often compete.

@@ -2,7 +2,7 @@
 from decimal import Decimal
 
 from old_shop import cart, items
-from stet import Bill, Change, Discount, Kind, Line, Reduction, Refusal, RepeatedSku
+from stet import Bill, Change, Discount, Kind, Line, Promotion, Reduction, Refusal, RepeatedSku
 
 KINDS = {cart.Bundle: Kind.bundle, cart.Coupon: Kind.coupon}
 
@@ -46,6 +46,10 @@ def to_coupon(coupon):
             return cart.Coupon(coupon.code, to_cents(coupon.min_spend), percent=percent)
         case Reduction.amount(amount):
             return cart.Coupon(coupon.code, to_cents(coupon.min_spend), amount=to_cents(amount))
+
+
+def to_discount(kind, name, amount):
+    return Discount(Promotion(KINDS[kind], name), to_money(amount))
 
 
 def to_lines(held):
@@ -114,7 +118,7 @@ class OldCart:
         total, discounts = self.cart.bill()
         return Bill(
             to_money(total),
-            [Discount(KINDS[kind], name, to_money(amount)) for kind, name, amount in discounts],
+            [to_discount(*discount) for discount in discounts],
             sorted(gift.sku for gift in self.cart.gifts),
         )
 

@@ -13,8 +13,18 @@ pub type Change = add(Name, Quantity) | remove(Name, Quantity) | coupon(Name) | 
 
 pub type Kind = bundle | coupon
 
-// What one bundle or coupon took off. A bundle and a coupon may share a name.
-pub data Discount { kind: Kind, name: Name, amount: Amount }
+// A bundle and a coupon may share a name.
+pub data Promotion { kind: Kind, name: Name }
+
+pub Promotion is Shown {
+  fn text(self) -> Text { "{@kind.name} {@name}" }
+}
+
+// Bundles come before coupons, and each kind goes by name.
+pub fn Promotion.rank(self) -> (Int, Str) { (Int(@kind), @name) }
+
+// What one promotion took off.
+pub data Discount { promotion: Promotion, amount: Amount }
 
 // What a cart would charge, and give away. The gifts are sorted.
 pub data Bill { total: Amount, discounts: List<Discount>, gifts: List<Name> }

@@ -1,7 +1,8 @@
 // Adds up the costs of all of a file's sessions. A tally's `worst` is a position among those.
 part proofs/tallies
 
-import ./costs { Cost, Costs, Promotion }
+import ./costs { Cost, Costs }
+import ./legacy { Promotion }
 import ./shop { Money, Name }
 
 // A figure is beyond the limit on a subtotal, one way or the other.

@@ -108,8 +108,7 @@ test "the rows match a plain model, and add up to the totals" (bills: List<(Savi
   expect tallies.sum(row => row.too_little - row.too_much) == Totals.of(sessions).history
 
   var expected = List<Tally>()
-  for place, (kind, name) in promotions {
-    promotion = Promotion { kind, name }
+  for place, promotion in promotions {
     var row = Tally { promotion, sessions: 0, too_little: 0, too_much: 0, worst: 0 }, largest = 0
     for at, (given, due) in bills {
       amount = due[place] - given[place]

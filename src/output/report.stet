@@ -57,7 +57,8 @@ fn evidence(finding: Finding) -> Text {
 }
 
 fn bill_row(label: Str, bill: Bill) -> List<Text> {
-  reasons = bill.discounts.map(discount => "{discount.name} -{discount.amount}") + free(bill)
+  reasons =
+    bill.discounts.map(discount => "{discount.promotion.name} -{discount.amount}") + free(bill)
   [label, "{bill.total}", reasons.join(", ")]
 }
 
