@@ -39,7 +39,8 @@ pub fn Costs.of(verdict: Verdict, old_bill: Bill, new_bill: Bill, refills: [Bill
   claim if old_bill.total != new_bill.total {
     every promotion: Promotion {
       cents_listed(result.history, promotion) + cents_listed(result.ordinary, promotion)
-        == cents_saved(new_bill.discounts, promotion) - cents_saved(old_bill.discounts, promotion)
+        == cents_taken_off(new_bill.discounts, promotion)
+          - cents_taken_off(old_bill.discounts, promotion)
     }
   }
 
@@ -61,7 +62,7 @@ pub fn Costs.of(verdict: Verdict, old_bill: Bill, new_bill: Bill, refills: [Bill
   Costs { ..no_amounts, history: gaps(old_bill, middle), ordinary: gaps(middle, new_bill) }
 }
 
-spec fn cents_saved(discounts: [Discount], promotion: Promotion) -> Int {
+spec fn cents_taken_off(discounts: [Discount], promotion: Promotion) -> Int {
   discounts.sum(each => if each.promotion == promotion { each.amount.units } else { 0 })
 }
 
@@ -88,38 +89,38 @@ fn gaps(from: Bill, to: Bill) -> List<Cost> {
   claim every cost in result {
     cost.amount != 0
       and cost.amount.units
-        == cents_saved(to.discounts, cost.promotion) - cents_saved(from.discounts, cost.promotion)
+        == cents_taken_off(to.discounts, cost.promotion)
+          - cents_taken_off(from.discounts, cost.promotion)
   }
 
   claim every promotion: Promotion {
     cents_listed(result, promotion)
-      == cents_saved(to.discounts, promotion) - cents_saved(from.discounts, promotion)
+      == cents_taken_off(to.discounts, promotion) - cents_taken_off(from.discounts, promotion)
+  }
+
+  gained = to.discounts.map(each => Cost { promotion: each.promotion, amount: each.amount })
+  lost = from.discounts.map(each => Cost { promotion: each.promotion, amount: -each.amount })
+  in_order(sums_by_promotion(gained + lost))
+}
+
+fn sums_by_promotion(costs: [Cost]) -> Map<Promotion, Money> {
+  claim result.values().sum(amount => amount.units) == costs.sum(cost => cost.amount.units)
+  claim every promotion: Promotion {
+    (result.get(promotion) else 0).units == cents_listed(costs, promotion)
   }
 
   var amounts = Map<Promotion, Money>()
-  for at, each in to.discounts {
+  for at, cost in costs {
     invariant amounts.values().sum(amount => amount.units)
-      == to.discounts[..at].sum(done => done.amount.units)
+      == costs[..at].sum(done => done.amount.units)
     invariant every promotion: Promotion {
-      (amounts.get(promotion) else 0).units == cents_saved(to.discounts[..at], promotion)
+      (amounts.get(promotion) else 0).units == cents_listed(costs[..at], promotion)
     }
 
-    amounts.get_or_insert(each.promotion, 0) += each.amount
+    amounts.get_or_insert(cost.promotion, 0) += cost.amount
   }
 
-  for at, each in from.discounts {
-    invariant amounts.values().sum(amount => amount.units)
-      == to.discounts.sum(done => done.amount.units)
-        - from.discounts[..at].sum(done => done.amount.units)
-    invariant every promotion: Promotion {
-      (amounts.get(promotion) else 0).units
-        == cents_saved(to.discounts, promotion) - cents_saved(from.discounts[..at], promotion)
-    }
-
-    amounts.get_or_insert(each.promotion, 0) -= each.amount
-  }
-
-  in_order(amounts)
+  amounts
 }
 
 // Leaves out the amounts of zero.

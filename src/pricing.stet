@@ -3,7 +3,7 @@ part proofs/pricing
 
 import ./basket { Basket, Line, includes }
 import ./rules {
-  bundle_had_its_turn, bundle_outranks, cents_off, cents_saved, coupon_had_its_turn,
+  bundle_had_its_turn, bundle_outranks, cents_off, cents_saved_per_set, coupon_had_its_turn,
   coupon_outranks, is_earned, is_in_proportion, one_per_group, qualifies, saves_its_due, stack_up,
   taken_by_turn, units_earned, units_in,
 }
@@ -193,7 +193,7 @@ fn Receipt.apply_bundle(edit self, bundle: Bundle) {
       and identical(@bundles, old @bundles + [use])
       and identical(use.bundle, bundle)
       and saves_its_due(use, @lines()))
-  claim cents_saved(bundle, @lines()) <= 0
+  claim cents_saved_per_set(bundle, @lines()) <= 0
     or any row in @rows { row.line.quantity - row.bundled < units_in(bundle, row.line) }
 
   // Its saving is shared by what each line put into it.
@@ -216,7 +216,8 @@ fn Receipt.apply_bundle(edit self, bundle: Bundle) {
   units = @rows.map(row => times * units_wanted(bundle.goods, row.line.sku))
   cents = List.filled_by(@rows.size, at => @rows[at].line.unit_price.units * units[at])
   price_apart = Money.units(cents.sum())
-  prove price_apart.units == times * (cents_saved(bundle, @lines()) + bundle.price.units) by {
+  prove price_apart.units
+      == times * (cents_saved_per_set(bundle, @lines()) + bundle.price.units) by {
     cost_of_sets(@lines(), bundle, times, cents)
   }
 

@@ -23,19 +23,19 @@ pub spec fn bundle_outranks(one: Bundle, other: Bundle) -> Bool {
 pub spec fn units_in(bundle: Bundle, line: Line) -> Int { bundle.goods.get(line.sku) else 0 }
 
 // What one set of the bundle's goods costs on these lines, less the bundle's price.
-pub spec fn cents_saved(bundle: Bundle, lines: [Line]) -> Int {
+pub spec fn cents_saved_per_set(bundle: Bundle, lines: [Line]) -> Int {
   lines.sum(line => line.unit_price.units * units_in(bundle, line)) - bundle.price.units
 }
 
 pub spec fn saves_its_due(use: BundleUse, lines: [Line]) -> Bool {
   use.times >= 1
     and use.saving.units > 0
-    and use.saving.units == use.times * cents_saved(use.bundle, lines)
+    and use.saving.units == use.times * cents_saved_per_set(use.bundle, lines)
 }
 
 // Unless the bundle saves nothing, it and those above it leave too few units for one more of it.
 pub spec fn bundle_had_its_turn(bundle: Bundle, uses: [BundleUse], lines: [Line]) -> Bool {
-  cents_saved(bundle, lines) <= 0 or any line in lines {
+  cents_saved_per_set(bundle, lines) <= 0 or any line in lines {
     line.quantity - taken_by_turn(bundle, uses, line) < units_in(bundle, line)
   }
 }

@@ -17,7 +17,7 @@ proof fn cost_of_sets(lines: [Line], bundle: Bundle, times: Int, cents: [Int]) {
     cents[at] == line.unit_price.units * (times * units_in(bundle, line))
   }
 
-  claim cents.sum() == times * (cents_saved(bundle, lines) + bundle.price.units)
+  claim cents.sum() == times * (cents_saved_per_set(bundle, lines) + bundle.price.units)
 
   if lines.size > 0 {
     cost_of_sets(lines[..lines.size - 1], bundle, times, cents[..lines.size - 1])
