@@ -2,9 +2,11 @@
 import ./basket { Basket }
 import ./cart { Cart }
 import ./costs { Costs }
-import ./fills { fills, fills_to_try, is_way_to_fill_small }
 import ./legacy { Bill, Change, OldCart, Refusal, Store }
 import ./pricing { Receipt, price }
+import ./refills {
+  Refill, is_refill, is_small_refill, keeps_lines_whole, refills_to_try, splits_a_line,
+}
 import ./sessions { Session, Step }
 import ./shop { Name, Shop }
 import ./verdicts { Verdict, is_same_deal, judge }
@@ -12,8 +14,8 @@ import ./verdicts { Verdict, is_same_deal, judge }
 // What both carts would charge after one step.
 pub data Comparison { step: Step, old_bill: Bill, new_bill: Bill }
 
-// One way of filling an empty old cart.
-pub data Refill { changes: List<Change>, bill: Bill }
+// A refill, and what the old cart charged for it.
+pub data BilledRefill { refill: Refill, bill: Bill }
 
 // How a session stood at checkout.
 pub data Finding {
@@ -26,9 +28,9 @@ pub data Finding {
   trail: List<Comparison>,
   verdict: Verdict,
   costs: Costs,
-  witness: Refill?,  // the same basket, for which the old cart had another bill
-  orders_tried: Size,
-  orders_that_differ: Size,  // from old_bill
+  witness: BilledRefill?,  // the same basket, for which the old cart had another bill
+  refills_tried: Size,
+  refills_that_differ: Size,  // from old_bill
 }
 
 pub data RefusedStep { step: Step, refusal: Refusal }
@@ -41,7 +43,7 @@ pub fn replay(shop: Shop, store: Store, session: Session) -> Finding {
     session.steps.get(OldCart.apply.calls.size)?.change == change
   }
 
-  claim before refill_each { OldCart.apply.calls.size == session.steps.size }
+  claim before bill_refills { OldCart.apply.calls.size == session.steps.size }
 
   // The new bill is what the basket costs afresh.
   claim if succeeds {
@@ -54,28 +56,28 @@ pub fn replay(shop: Shop, store: Store, session: Session) -> Finding {
   claim if succeeds {
     result.verdict.is_ordinary_mismatch
       == (not is_same_deal(result.old_bill, result.new_bill)
-        and every refill(_, _) returned bill { not is_same_deal(bill, result.new_bill) })
+        and every bill_refill(_, _) returned bill { not is_same_deal(bill, result.new_bill) })
   }
 
   claim if succeeds and result.verdict is :agree { is_same_deal(result.old_bill, result.new_bill) }
 
   // The basket is filled again at least once, and every refill holds just that basket.
-  claim if succeeds { refill returned _ }
+  claim if succeeds { bill_refill returned _ }
   claim if succeeds {
-    every refill(_, changes) returned _ { fills(changes, result.basket) }
+    every bill_refill(_, changes) returned _ { is_refill(changes, result.basket) }
   }
 
   // A small basket is filled again in every way.
   claim if succeeds {
-    every changes: List<Change> {
-      if is_way_to_fill_small(changes, result.basket) { refill(_, changes) called }
+    every changes: Refill {
+      if is_small_refill(changes, result.basket) { bill_refill(_, changes) called }
     }
   }
 
   // History is blamed exactly when one of those refills got another deal than the session did.
   claim if succeeds {
     result.verdict.depends_on_history
-      == any refill(_, _) returned bill { not is_same_deal(bill, result.old_bill) }
+      == any bill_refill(_, _) returned bill { not is_same_deal(bill, result.old_bill) }
   }
 
   // The witness is one of them, with the bill that it got.
@@ -84,8 +86,8 @@ pub fn replay(shop: Shop, store: Store, session: Session) -> Finding {
   }
 
   claim if succeeds and result.witness is some(witness) {
-    not is_same_deal(witness.bill, result.old_bill) and any refill(_, changes) returned bill {
-      changes == witness.changes and bill == witness.bill
+    not is_same_deal(witness.bill, result.old_bill) and any bill_refill(_, changes) returned bill {
+      changes == witness.refill and bill == witness.bill
     }
   }
 
@@ -112,8 +114,8 @@ pub fn replay(shop: Shop, store: Store, session: Session) -> Finding {
 
   old_bill = old_cart.bill()
   new_bill = new_cart.bill()
-  fills_tried = fills_to_try(shop, new_cart.basket, new_cart.receipt)
-  refills = refill_each(store, new_cart.basket, fills_tried)
+  to_try = refills_to_try(shop, new_cart.basket, new_cart.receipt)
+  refills = bill_refills(store, new_cart.basket, to_try)
   refill_bills = refills.map(each => each.bill)
   judgment = judge(old_bill, new_bill, refill_bills)
   Finding {
@@ -127,41 +129,41 @@ pub fn replay(shop: Shop, store: Store, session: Session) -> Finding {
     verdict: judgment.verdict,
     costs: Costs.of(judgment.verdict, old_bill, new_bill, refill_bills),
     witness: judgment.witness.map(at => refills[at]),
-    orders_tried: refills.size,
-    orders_that_differ: refills.count(each => not is_same_deal(each.bill, old_bill)),
+    refills_tried: refills.size,
+    refills_that_differ: refills.count(each => not is_same_deal(each.bill, old_bill)),
   }
 }
 
-// Returns the old cart's bill for each fill that it accepts.
-fn refill_each(store: Store, basket: Basket, fills_tried: [List<Change>]) -> List<Refill> {
-  claim every changes in fills_tried { refill(_, changes) called }
-  claim every changes in fills_tried {
-    if changes.size <= basket.entries() { result.any(each => each.changes == changes) }
+// Returns the old cart's bill for each refill that it accepts.
+fn bill_refills(store: Store, basket: Basket, to_try: [Refill]) -> List<BilledRefill> {
+  claim every changes in to_try { bill_refill(_, changes) called }
+  claim every changes in to_try {
+    if keeps_lines_whole(changes, basket) { result.any(each => each.refill == changes) }
   }
 
   claim every each in result {
-    any refill(_, changes) returned bill { changes == each.changes and bill == each.bill }
+    any bill_refill(_, changes) returned bill { changes == each.refill and bill == each.bill }
   }
 
-  claim every refill(_, changes) returned bill {
-    fills_tried.has(changes) and result.any(each => each.bill == bill)
+  claim every bill_refill(_, changes) returned bill {
+    to_try.has(changes) and result.any(each => each.bill == bill)
   }
 
-  var refills = List<Refill>()
-  for changes in fills_tried {
-    bill = refill(store, changes) catch refusal {
+  var refills = List<BilledRefill>()
+  for changes in to_try {
+    bill = bill_refill(store, changes) catch refusal {
       // Part of a line can miss its bulk price, and so cost more than a cart can count.
-      if refusal is :too_large and changes.size > basket.entries() { continue }
+      if refusal is :too_large and splits_a_line(changes, basket) { continue }
       panic("a cart accepts any of the lines and coupons that it held")
     }
 
-    refills.push(Refill { changes, bill })
+    refills.push(BilledRefill { refill: changes, bill })
   }
 
   refills
 }
 
-fn refill(store: Store, changes: [Change]) -> Bill {
+fn bill_refill(store: Store, changes: [Change]) -> Bill {
   // One empty old cart takes just these changes, in this order, and is then asked for its bill.
   claim Store.empty_cart.calls.size == 1
   claim OldCart.apply never called and OldCart.apply_all.calls.size == 1

@@ -57,7 +57,7 @@ test "rounding and the minimum spend are ordinary mismatches" {
 test "the order of arrival is history, for the lucky shopper too" {
   unlucky = replayed("add 1 MUG, add 2 TEA, add 1 POT")
   expect unlucky.verdict == :history and unlucky.witness?.bill.total == 36
-  expect (unlucky.orders_that_differ, unlucky.orders_tried) == (7, 18)
+  expect (unlucky.refills_that_differ, unlucky.refills_tried) == (7, 18)
 
   lucky = replayed("add 1 POT, add 2 TEA, add 1 MUG")
   expect lucky.verdict == :history and lucky.witness?.bill.total == 40.50
@@ -74,7 +74,7 @@ test "what a removal or a bulk price leaves behind is history" {
   )
   finding = replayed(lines)
   expect finding.verdict == :history
-    and (finding.orders_that_differ, finding.orders_tried) == counts
+    and (finding.refills_that_differ, finding.refills_tried) == counts
   expect finding.witness?.bill == finding.new_bill
 }
 
@@ -90,7 +90,7 @@ test "history is found in a basket that has too many orders to try" {
   finding = replayed(
     "add 1 POT, add 2 TEA, add 1 MUG, add 1 HONEY, add 1 SPOON, coupon TENOFF, coupon FIVER"
   )
-  expect finding.verdict.depends_on_history and finding.orders_tried == 16
+  expect finding.verdict.depends_on_history and finding.refills_tried == 16
 }
 
 // The spoons make a basket too large to be refilled in every way, and are in no promotion.
@@ -205,7 +205,7 @@ fn OpenShop.old_cart_after(self, changes: [Change]) -> OldCart {
 }
 
 // Gives each refill to an old cart, which has to end up holding the basket.
-pub fn OpenShop.old_bills_for(self, refills: [List<Change>], basket: Basket) -> List<Bill> {
+pub fn OpenShop.old_bills_for(self, refills: [Refill], basket: Basket) -> List<Bill> {
   refills.map(refill => {
     cart = @old_cart_after(refill)
     expect cart.basket() == basket
@@ -218,7 +218,7 @@ pub fn OpenShop.old_bills_for(self, refills: [List<Change>], basket: Basket) -> 
 fn OpenShop.check_against_old_cart(self, changes: [Change], finding: Finding) {
   expect finding.old_bill == @old_cart_after(@accepted(changes)).bill()
 
-  refills = fills_to_try(@shop, finding.basket, finding.receipt)
+  refills = refills_to_try(@shop, finding.basket, finding.receipt)
   expect Set.of(refills).size == refills.size
   check_whole_lines_come_first(refills, finding.basket)
 
@@ -227,7 +227,7 @@ fn OpenShop.check_against_old_cart(self, changes: [Change], finding: Finding) {
   check_costs_and_their_causes(finding, bills)
 }
 
-fn check_whole_lines_come_first(refills: [List<Change>], basket: Basket) {
+fn check_whole_lines_come_first(refills: [Refill], basket: Basket) {
   entries = basket.lines.map(line => Change.add(line.sku, line.quantity))
     + basket.coupons.map(code => Change.coupon(code))
   by_whole_lines = orders_to_try(entries.size).map(order => order.map(at => entries[at]))
@@ -241,7 +241,7 @@ pub fn check_counts_and_verdict(finding: Finding, refill_bills: [Bill]) {
   old_deal = deal(finding.old_bill)
   deals = refill_bills.map(bill => deal(bill))
   differing = deals.count(each => each != old_deal)
-  expect (finding.orders_that_differ, finding.orders_tried) == (differing, deals.size)
+  expect (finding.refills_that_differ, finding.refills_tried) == (differing, deals.size)
   expect finding.verdict
     == match (differing > 0, (deals + [old_deal]).has(deal(finding.new_bill))) {
       (false, true) => :agree
@@ -265,7 +265,7 @@ fn OpenShop.check_witness_replays(self, finding: Finding) {
   expect finding.verdict.depends_on_history == (finding.witness is not none)
   witness = finding.witness else return
 
-  other = @replay_lines(witness.changes.map(change => line_for(change)).join(","))
+  other = @replay_lines(witness.refill.map(change => line_for(change)).join(","))
   expect other.basket == finding.basket and other.receipt == finding.receipt
   expect other.old_bill == witness.bill
   expect (other.old_bill.total, other.old_bill.gifts)
@@ -425,15 +425,15 @@ test "a refill is left out if part of a line costs more than a cart can count" {
   var shop = shop_with_pairs()
   shop.products[0].price = Money.units(Int.max_value() - 900)
   finding = replayed("add 5 TEA, add 2 MUG", shop)
-  expect finding.verdict == :history and finding.orders_tried == 2
+  expect finding.verdict == :history and finding.refills_tried == 2
 
   // Of this small basket's 64 ways, five never hold two, three or four teas.
-  expect replayed("add 5 TEA, add 1 MUG", shop).orders_tried == 5
+  expect replayed("add 5 TEA, add 1 MUG", shop).refills_tried == 5
 }
 
 test "a basket isn't small if it has more free units than an Int holds" {
   shop = Shop { products: [Product { sku: "A", price: 0 }, Product { sku: "B", price: 0 }] }
-  expect replayed("add {Int.max_value()} A, add {Int.max_value()} B", shop).orders_tried == 2
+  expect replayed("add {Int.max_value()} A, add {Int.max_value()} B", shop).refills_tried == 2
 }
 
 test "the largest subtotal is priced to the cent" {

@@ -5,6 +5,7 @@ import ./helpers { Code, Few, ShopSketch, Sku, goods, products }
 import ./legacy { Change }
 import ./main { run_cart }
 import ./output/costs_csv { csv_header }
+import ./refills { Refill }
 import ./replay { OpenShop, check_costs_and_their_causes, check_counts_and_verdict, replayed }
 import ./shop { Amount, BulkPrice, Bundle, Coupon, Product, Shop }
 import ./verdicts { Verdict }
@@ -129,12 +130,12 @@ test "each way of adding up to six units and coupons counts once among the order
 }
 
 // Puts each unit and coupon at every place in turn, where a unit may also join its own product.
-fn ways_to_add(basket: Basket) -> List<List<Change>> {
+fn ways_to_add(basket: Basket) -> List<Refill> {
   singles = basket.lines.flat_map(line => List.filled(line.quantity, Change.add(line.sku, 1)))
     + basket.coupons.map(code => Change.coupon(code))
-  var ways: List<List<Change>> = [[]]
+  var ways: List<Refill> = [[]]
   for single in singles {
-    var longer = Set<List<Change>>()
+    var longer = Set<Refill>()
     for way in ways {
       for at in 0..=way.size { longer.add(way[..at] + [single] + way[at..]) }
       for at, change in way {

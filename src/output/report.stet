@@ -50,9 +50,9 @@ fn evidence(finding: Finding) -> Text {
     "sampled orders"
   }
 
-  count = "{finding.orders_that_differ} of {finding.orders_tried} {orders}"
+  count = "{finding.refills_that_differ} of {finding.refills_tried} {orders}"
   witness = finding.witness else return "Refilling changes the old deal in {count}."
-  steps = witness.changes.map(change => line_for(change)).join(", ")
+  steps = witness.refill.map(change => line_for(change)).join(", ")
   "Refilling changes the old deal in {count}, as in: {steps}"
 }
 

@@ -1,5 +1,5 @@
-// The ways in which a basket is put into an empty cart again, to see whether the old cart cares.
-part proofs/fills
+// Chooses the refills of a basket, which show whether the old cart cares how it was filled.
+part proofs/refills
 
 import ./basket { Basket, Line }
 import ./legacy { Change }
@@ -10,8 +10,12 @@ import ./shop { Bundle, Name, Quantity, Shop }
 // A quantity can be in the billions, so a bundle's sets can't always be added one by one.
 const most_batches = 100
 
-// The owner set this limit, within which a basket has 720 ways at most.
-const most_units_and_coupons_for_every_way = 6
+// The owner set this limit, within which a basket has 720 refills at most. It counts units, so it's
+// apart from the limit on whole lines, though both are six.
+const most_units_and_coupons_when_small = 6
+
+// The changes that put a basket into an empty cart again.
+pub type Refill = List<Change>
 
 type Count = Int where it >= 0
 
@@ -30,7 +34,7 @@ spec fn adds_lines(changes: [Change], lines: [Line]) -> Bool {
 }
 
 // The changes add the basket's lines, enter each of its coupons, and do nothing else.
-pub spec fn fills(changes: [Change], basket: Basket) -> Bool {
+pub spec fn is_refill(changes: [Change], basket: Basket) -> Bool {
   adds_lines(changes, basket.lines)
     and (every code in basket.coupons { changes.has(:coupon(code)) })
     and every change in changes {
@@ -39,26 +43,37 @@ pub spec fn fills(changes: [Change], basket: Basket) -> Bool {
 }
 
 // The basket has six units and coupons at most. The changes add it in any order and any split, and
-// enter no coupon twice.
-pub spec fn is_way_to_fill_small(changes: [Change], basket: Basket) -> Bool {
+// enter no coupon twice. The six is spelled out so that lowering the code's limit breaks a proof,
+// and doesn't just promise less.
+pub spec fn is_small_refill(changes: [Change], basket: Basket) -> Bool {
   basket.lines.sum(line => line.quantity) + basket.coupons.size <= 6
-    and fills(changes, basket)
+    and is_refill(changes, basket)
     and every at, change in changes {
       if change is :coupon(_) { not changes[..at].has(change) }
     }
 }
 
-// Those of whole lines come first, since those make the clearest witnesses.
-pub fn fills_to_try(shop: Shop, basket: Basket, receipt: Receipt) -> List<List<Change>> {
-  claim every changes in result { fills(changes, basket) }
-  claim any changes in result { changes.size == basket.entries() }
-  claim every changes: List<Change> {
-    if is_way_to_fill_small(changes, basket) { result.has(changes) }
+// A refill needs a change for each line and coupon, so one with no more adds each line at once.
+pub spec fn keeps_lines_whole(changes: [Change], basket: Basket) -> Bool {
+  changes.size <= basket.lines.size + basket.coupons.size
+}
+
+// Whether the refill adds some line's units in more than one step.
+pub fn splits_a_line(refill: Refill, basket: Basket) -> Bool { refill.size > basket.entries() }
+
+// Lists the refills that a verdict rests on, each once: those of whole lines, those that follow
+// bundles, and all of a small basket's others. The report shows the first that makes its point, so
+// the ones that are easiest to read come first.
+pub fn refills_to_try(shop: Shop, basket: Basket, receipt: Receipt) -> List<Refill> {
+  claim every changes in result { is_refill(changes, basket) }
+  claim any changes in result { keeps_lines_whole(changes, basket) }
+  claim every changes: Refill {
+    if is_small_refill(changes, basket) { result.has(changes) }
   }
 
   var tried = by_whole_lines(basket)
 
-  // Chance seldom finds the order that gets the new deal, so one fill follows the new receipt.
+  // Chance seldom finds a refill that gets the new deal, so one follows the new receipt.
   used = receipt.coupons.map(use => use.coupon.code)
   codes = basket.coupons.sorted_by(code => used.find(code) else used.size)
   tried.push(by_bundles(basket, receipt.bundles.map(use => use.bundle), codes))
@@ -68,18 +83,18 @@ pub fn fills_to_try(shop: Shop, basket: Basket, receipt: Receipt) -> List<List<C
     if basket.holds(bundle.goods) { tried.push(by_bundles(basket, [bundle], codes)) }
   }
 
-  // These come last, so that they're only the witness where no clearer one will do.
-  if is_small(basket) { tried.append(ways_to_finish([], basket)) }
+  if is_small(basket) { tried.append(refills_from([], basket)) }
 
   without_repeats(tried)
 }
 
-// Keeps the first of each. A wide basket's fills are large, so each is freed once it's in the set.
-fn without_repeats(take tried: List<List<Change>>) -> List<List<Change>> {
+// Keeps the first of each. A wide basket's refills are large, so each is freed once it's in the
+// set.
+fn without_repeats(take tried: List<Refill>) -> List<Refill> {
   claim every changes in result { (old tried).has(changes) }
   claim every changes in old tried { result.has(changes) }
 
-  var seen = Set<List<Change>>()
+  var seen = Set<Refill>()
   for changes in take tried { seen.add(changes) }
   seen.keys()
 }
@@ -87,11 +102,11 @@ fn without_repeats(take tried: List<List<Change>>) -> List<List<Change>> {
 // Free goods can have more units in all than an Int holds.
 fn is_small(basket: Basket) -> Bool {
   basket.lines.sum(line => i128(line.quantity)) + basket.coupons.size
-    <= most_units_and_coupons_for_every_way
+    <= most_units_and_coupons_when_small
 }
 
 // The changes add and enter nothing that the basket doesn't have, though they may lack some of it.
-spec fn fills_part(changes: [Change], basket: Basket) -> Bool {
+spec fn is_part_of_refill(changes: [Change], basket: Basket) -> Bool {
   (every line in basket.lines { units_added(changes, line.sku) <= line.quantity })
     and every change in changes {
       match change {
@@ -102,43 +117,41 @@ spec fn fills_part(changes: [Change], basket: Basket) -> Bool {
     }
 }
 
-// Every way of filling the basket that starts with the changes in `done`.
-fn ways_to_finish(done: [Change], basket: Basket) -> List<List<Change>> {
-  proved require fills_part(done, basket)
-  claim every changes in result { fills(changes, basket) }
-  claim every changes: List<Change> {
-    if is_way_to_fill_small(changes, basket) and changes.starts_with(done) { result.has(changes) }
+// Every refill that starts with the changes in `done`.
+fn refills_from(done: [Change], basket: Basket) -> List<Refill> {
+  proved require is_part_of_refill(done, basket)
+  claim every changes in result { is_refill(changes, basket) }
+  claim every changes: Refill {
+    if is_small_refill(changes, basket) and changes.starts_with(done) { result.has(changes) }
   }
 
   choices = next_changes(done, basket)
-  prove every changes: List<Change> {
-    if is_way_to_fill_small(changes, basket)
-        and changes.starts_with(done)
-        and changes.size > done.size {
+  prove every changes: Refill {
+    if is_small_refill(changes, basket) and changes.starts_with(done) and changes.size > done.size {
       choices.has(changes[done.size])
     }
   }
 
   if choices.is_empty() {
-    proof nothing_left_fills(done, basket)
+    proof nothing_left_is_a_refill(done, basket)
     return [copy done]
   }
 
-  var ways = List<List<Change>>()
+  var refills = List<Refill>()
   for at, change in choices {
-    invariant every changes: List<Change> {
-      if is_way_to_fill_small(changes, basket)
+    invariant every changes: Refill {
+      if is_small_refill(changes, basket)
           and changes.starts_with(done)
           and changes.get(done.size) is some(next)
           and choices[..at].has(next) {
-        ways.has(changes)
+        refills.has(changes)
       }
     }
 
-    ways.append(ways_to_finish(done + [change], basket))
+    refills.append(refills_from(done + [change], basket))
   }
 
-  ways
+  refills
 }
 
 // The change adds units that a line still lacks, or enters a coupon that isn't entered yet.
@@ -189,17 +202,19 @@ fn units_lacking(line: Line, done: [Change]) -> Size {
   lacking
 }
 
-fn by_whole_lines(basket: Basket) -> List<List<Change>> {
+fn by_whole_lines(basket: Basket) -> List<Refill> {
   claim not result.is_empty()
-  claim every changes in result { fills(changes, basket) and changes.size == basket.entries() }
+  claim every changes in result {
+    is_refill(changes, basket) and keeps_lines_whole(changes, basket)
+  }
 
   entries = basket.lines.map(line => Change.add(line.sku, line.quantity))
     + basket.coupons.map(code => Change.coupon(code))
   prove every line in basket.lines { units_added(entries, line.sku) == line.quantity }
 
   orders = orders_to_try(entries.size)
-  prove every order in orders { fills(order.map(at => entries[at]), basket) } by {
-    any_order_fills(entries, order, basket)
+  prove every order in orders { is_refill(order.map(at => entries[at]), basket) } by {
+    any_order_is_a_refill(entries, order, basket)
   }
 
   orders.map(order => order.map(at => entries[at]))
@@ -207,9 +222,9 @@ fn by_whole_lines(basket: Basket) -> List<List<Change>> {
 
 // Adds each bundle's goods a set at a time while they last, then the other goods, then the coupons.
 // Every one of a bundle's goods has to have a line.
-fn by_bundles(basket: Basket, bundles: [Bundle], codes: [Name]) -> List<Change> {
+fn by_bundles(basket: Basket, bundles: [Bundle], codes: [Name]) -> Refill {
   proved require is_permutation(codes, basket.coupons)
-  claim fills(result, basket)
+  claim is_refill(result, basket)
 
   var picker = Picker.new(basket.lines)
   for bundle in bundles {

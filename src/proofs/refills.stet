@@ -1,9 +1,9 @@
-// Lemmas for the fills that add a whole line at a time, and for a small basket's ways.
-part of fills
+// Lemmas for the refills that add a whole line at a time, and for those of a small basket.
+part of refills
 
-proof fn any_order_fills(entries: [Change], order: [Int], basket: Basket) {
-  require fills(entries, basket), is_order(order, entries.size)
-  claim fills(order.map(at => entries[at]), basket)
+proof fn any_order_is_a_refill(entries: [Change], order: [Int], basket: Basket) {
+  require is_refill(entries, basket), is_order(order, entries.size)
+  claim is_refill(order.map(at => entries[at]), basket)
 
   lists_each_once(order, entries.size)
 }
@@ -18,9 +18,10 @@ proof fn lists_each_once(order: [Int], entries: Int) {
   }
 }
 
-proof fn nothing_left_fills(done: [Change], basket: Basket) {
-  require fills_part(done, basket), every change: Change { not can_follow(change, done, basket) }
-  claim fills(done, basket)
+proof fn nothing_left_is_a_refill(done: [Change], basket: Basket) {
+  require is_part_of_refill(done, basket),
+    every change: Change { not can_follow(change, done, basket) }
+  claim is_refill(done, basket)
 
   prove every line in basket.lines { units_added(done, line.sku) == line.quantity } by {
     prove not can_follow(:add(line.sku, 1), done, basket)

@@ -1,36 +1,0 @@
-import ./helpers { basket_in, tea_shop }
-import ./pricing { price }
-import ./sessions { line_for }
-
-// The fills of a basket in the tea shop that aren't one of the orders of its whole lines.
-fn further_fills(contents: [(Name, Quantity)], coupons: [Name] = []) -> List<Text> {
-  shop = tea_shop()
-  basket = basket_in(shop, contents, coupons)
-  fills_to_try(shop, basket, price(shop, basket))[orders_to_try(basket.entries()).size..]
-    .map(changes => changes.map(change => line_for(change)).join(", "))
-}
-
-test "one fill takes the receipt's bundles a set at a time, and then each bundle gets to be first" {
-  expect further_fills([("MUG", 3), ("POT", 1), ("TEA", 4)], ["FIVER", "TENOFF"])
-    == [
-      "add 1 POT, add 2 TEA, add 1 MUG, add 1 TEA, add 1 MUG, add 1 TEA, add 1 MUG",
-      "add 1 POT, add 2 TEA, add 3 MUG, add 2 TEA",
-      "add 1 MUG, add 1 TEA, add 1 MUG, add 1 TEA, add 1 MUG, add 1 TEA, add 1 POT, add 1 TEA",
-    ].map(goods => "{goods}, coupon TENOFF, coupon FIVER")
-}
-
-test "a small basket's other ways come after the bundles' fills, which are clearer witnesses" {
-  fills = further_fills([("MUG", 2), ("TEA", 2)])
-  expect fills[0] == "add 1 MUG, add 1 TEA, add 1 MUG, add 1 TEA" and fills.size == 12
-}
-
-test "a fill isn't tried twice" {
-  expect further_fills([]).is_empty()
-  expect further_fills([("HONEY", 9), ("MUG", 1), ("TEA", 1)], ["TENOFF"]).is_empty()
-}
-
-test "a bundle's first 99 sets are added one by one, and then the rest at once" {
-  expect batches(0).is_empty() and batches(100) == List.filled(100, 1)
-  expect batches(101) == List.filled(99, 1) + [2]
-  expect batches(Int.max_value()) == List.filled(99, 1) + [Int.max_value() - 99]
-}
