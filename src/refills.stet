@@ -83,7 +83,7 @@ pub fn refills_to_try(shop: Shop, basket: Basket, receipt: Receipt) -> List<Refi
     if basket.holds(bundle.goods) { tried.push(by_bundles(basket, [bundle], codes)) }
   }
 
-  if is_small(basket) { tried.append(refills_from([], basket)) }
+  if is_small(basket) { tried.append(refills_from(Draft.new(basket))) }
 
   without_repeats(tried)
 }
@@ -105,42 +105,34 @@ fn is_small(basket: Basket) -> Bool {
     <= most_units_and_coupons_when_small
 }
 
-// The changes add and enter nothing that the basket doesn't have, though they may lack some of it.
-spec fn is_part_of_refill(changes: [Change], basket: Basket) -> Bool {
-  (every line in basket.lines { units_added(changes, line.sku) <= line.quantity })
-    and every change in changes {
-      match change {
-        :add(sku, _) => any line in basket.lines { line.sku == sku }
-        :coupon(code) => basket.coupons.has(code)
-        else => false
-      }
-    }
-}
-
-// Every refill that starts with the changes in `done`.
-fn refills_from(done: [Change], basket: Basket) -> List<Refill> {
-  proved require is_part_of_refill(done, basket)
-  claim every changes in result { is_refill(changes, basket) }
+// Every refill that starts with the draft's changes.
+fn refills_from(draft: Draft) -> List<Refill> {
+  claim every changes in result { is_refill(changes, draft.basket) }
   claim every changes: Refill {
-    if is_small_refill(changes, basket) and changes.starts_with(done) { result.has(changes) }
+    if is_small_refill(changes, draft.basket) and changes.starts_with(draft.changes) {
+      result.has(changes)
+    }
   }
 
-  choices = next_changes(done, basket)
+  spec done = draft.changes
+  choices = next_changes(draft)
   prove every changes: Refill {
-    if is_small_refill(changes, basket) and changes.starts_with(done) and changes.size > done.size {
+    if is_small_refill(changes, draft.basket)
+        and changes.starts_with(done)
+        and changes.size > done.size {
       choices.has(changes[done.size])
     }
   }
 
   if choices.is_empty() {
-    proof nothing_left_is_a_refill(done, basket)
-    return [copy done]
+    proof nothing_left_is_a_refill(draft)
+    return [draft.changes]
   }
 
   var refills = List<Refill>()
   for at, change in choices {
     invariant every changes: Refill {
-      if is_small_refill(changes, basket)
+      if is_small_refill(changes, draft.basket)
           and changes.starts_with(done)
           and changes.get(done.size) is some(next)
           and choices[..at].has(next) {
@@ -148,39 +140,40 @@ fn refills_from(done: [Change], basket: Basket) -> List<Refill> {
       }
     }
 
-    refills.append(refills_from(done + [change], basket))
+    var longer = copy draft
+    longer.push(change)
+    refills.append(refills_from(longer))
   }
 
   refills
 }
 
 // The change adds units that a line still lacks, or enters a coupon that isn't entered yet.
-spec fn can_follow(change: Change, done: [Change], basket: Basket) -> Bool {
+spec fn can_follow(change: Change, draft: Draft) -> Bool {
   match change {
-    :add(sku, units) => any line in basket.lines {
-      line.sku == sku and units_added(done, sku) + units <= line.quantity
-    }
-    :coupon(code) => basket.coupons.has(code) and not done.has(change)
+    :add(sku, units) => draft.lacking.get(sku) is some(lacking) and units <= lacking
+    :coupon(code) => draft.basket.coupons.has(code) and not draft.changes.has(change)
     else => false
   }
 }
 
-fn next_changes(done: [Change], basket: Basket) -> List<Change> {
-  claim every change: Change { result.has(change) == can_follow(change, done, basket) }
+fn next_changes(draft: Draft) -> List<Change> {
+  claim every change: Change { result.has(change) == can_follow(change, draft) }
 
-  var choices = List<Change>()
-  for at, line in basket.lines {
+  var adds = List<Change>()
+  for at, line in draft.basket.lines {
     invariant every change: Change {
-      choices.has(change)
-        == (change is :add(sku, units) and any seen in basket.lines[..at] {
-          seen.sku == sku and units_added(done, sku) + units <= seen.quantity
-        })
+      adds.has(change)
+        == (change is :add(sku, _)
+          and can_follow(change, draft)
+          and any seen in draft.basket.lines[..at] { seen.sku == sku })
     }
 
-    choices.append(adds_up_to(units_lacking(line, done), line.sku))
+    adds.append(adds_up_to(draft.lacking[line.sku], line.sku))
   }
 
-  choices + basket.coupons.map(code => Change.coupon(code)).filter(change => not done.has(change))
+  entries = draft.basket.coupons.map(code => Change.coupon(code))
+  adds + entries.filter(change => not draft.changes.has(change))
 }
 
 fn adds_up_to(most: Size, sku: Name) -> List<Change> {
@@ -189,17 +182,6 @@ fn adds_up_to(most: Size, sku: Name) -> List<Change> {
   }
 
   List.filled_by(most, at => Change.add(sku, at + 1))
-}
-
-fn units_lacking(line: Line, done: [Change]) -> Size {
-  claim result == line.quantity - units_added(done, line.sku)
-
-  var lacking = Int(line.quantity)
-  for change in done {
-    if change is :add(sku, units) and sku == line.sku { lacking -= units }
-  }
-
-  lacking
 }
 
 fn by_whole_lines(basket: Basket) -> List<Refill> {
@@ -226,49 +208,56 @@ fn by_bundles(basket: Basket, bundles: [Bundle], codes: [Name]) -> Refill {
   proved require is_permutation(codes, basket.coupons)
   claim is_refill(result, basket)
 
-  var picker = Picker.new(basket.lines)
+  var draft = Draft.new(basket)
   for bundle in bundles {
-    sets = bundle.goods.map((sku, wanted) => picker.left[sku] / wanted).min()
+    sets = bundle.goods.map((sku, wanted) => draft.lacking[sku] / wanted).min()
       else panic("a bundle has goods")
 
     // Several of one product may be a lower bundle by themselves, so they go last.
     goods = bundle.goods.map((sku, wanted) => (wanted, sku)).sorted()
     for batch in batches(sets) {
-      for (wanted, sku) in goods { picker.pick(sku, batch * wanted) }
+      for (wanted, sku) in goods { draft.push(:add(sku, batch * wanted)) }
     }
   }
 
   for at, line in basket.lines {
-    invariant every done in basket.lines[..at] { picker.left.get(done.sku) == 0 }
+    invariant every done in basket.lines[..at] { draft.lacking.get(done.sku) == 0 }
 
-    units = picker.left[line.sku]
-    if units > 0 { picker.pick(line.sku, units) }
+    units = draft.lacking[line.sku]
+    if units > 0 { draft.push(:add(line.sku, units)) }
   }
 
-  picker.changes + codes.map(code => Change.coupon(code))
+  draft.changes + codes.map(code => Change.coupon(code))
 }
 
-// Takes units from a basket's lines, and never more than they have.
-type Picker { lines: [Line], left: Map<Name, Count>, changes: List<Change> }
-  claim every line in @lines {
-    @left.get(line.sku) is some(units) and units_added(@changes, line.sku) + units == line.quantity
+// The start of a refill, and the units that each line still lacks. It never has more of anything
+// than the basket does.
+type Draft { basket: read Basket, lacking: Map<Name, Count>, changes: List<Change> }
+  claim every line in @basket.lines {
+    @lacking.get(line.sku) is some(units)
+      and units_added(@changes, line.sku) + units == line.quantity
   }
 
-  claim every change in @changes { change is :add(sku, _) and @left.has(sku) }
-  claim every sku, _ in @left {
-    any line in @lines { line.sku == sku }
+  claim every sku, _ in @lacking {
+    any line in @basket.lines { line.sku == sku }
   }
 
-fn Picker.new(lines: [Line]) -> Picker {
-  proved require lines.all_distinct(line => line.sku)
-  claim result.lines == lines
+  claim every change in @changes {
+    (change is :add(sku, _) and @lacking.has(sku))
+      or (change is :coupon(code) and @basket.coupons.has(code))
+  }
 
-  Picker { lines, left: Map.of(lines, line => (line.sku, line.quantity)), changes: [] }
+fn Draft.new(basket: Basket) -> Draft {
+  claim result.basket == basket and result.changes.is_empty()
+
+  Draft { basket, lacking: Map.of(basket.lines, line => (line.sku, line.quantity)), changes: [] }
 }
 
-fn Picker.pick(edit self, sku: Name, units: Quantity) {
-  @left[sku] -= units
-  @changes.push(:add(sku, units))
+fn Draft.push(edit self, take change: Change) {
+  proved require change is :add(_, _) or (change is :coupon(code) and @basket.coupons.has(code))
+
+  if change is :add(sku, units) { @lacking[sku] -= units }
+  @changes.push(change)
 }
 
 // Each batch is one set, except that the last takes all that are left.

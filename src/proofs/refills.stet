@@ -18,12 +18,13 @@ proof fn lists_each_once(order: [Int], entries: Int) {
   }
 }
 
-proof fn nothing_left_is_a_refill(done: [Change], basket: Basket) {
-  require is_part_of_refill(done, basket),
-    every change: Change { not can_follow(change, done, basket) }
-  claim is_refill(done, basket)
+proof fn nothing_left_is_a_refill(draft: Draft) {
+  require every change: Change { not can_follow(change, draft) }
+  claim is_refill(draft.changes, draft.basket)
 
-  prove every line in basket.lines { units_added(done, line.sku) == line.quantity } by {
-    prove not can_follow(:add(line.sku, 1), done, basket)
+  prove every line in draft.basket.lines {
+    units_added(draft.changes, line.sku) == line.quantity
+  } by {
+    prove not can_follow(:add(line.sku, 1), draft)
   }
 }
