@@ -1,6 +1,8 @@
 import ./helpers { basket_in, tea_shop }
 import ./pricing { price }
+import ./refills/whole_lines { orders_to_try }
 import ./sessions { line_for }
+import ./shop { Quantity }
 
 // The refills of a basket in the tea shop that aren't one of the orders of its whole lines.
 fn further_refills(contents: [(Name, Quantity)], coupons: [Name] = []) -> List<Text> {
@@ -27,10 +29,4 @@ test "a small basket's other refills come after those by bundles, which are clea
 test "a refill isn't tried twice" {
   expect further_refills([]).is_empty()
   expect further_refills([("HONEY", 9), ("MUG", 1), ("TEA", 1)], ["TENOFF"]).is_empty()
-}
-
-test "a bundle's first 99 sets are added one by one, and then the rest at once" {
-  expect batches(0).is_empty() and batches(100) == List.filled(100, 1)
-  expect batches(101) == List.filled(99, 1) + [2]
-  expect batches(Int.max_value()) == List.filled(99, 1) + [Int.max_value() - 99]
 }

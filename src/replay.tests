@@ -1,6 +1,6 @@
 import random
 import ./helpers { Move, ShopSketch, WideMove, WideSketch, shop_with_pairs, tea_shop }
-import ./orders { orders_to_try }
+import ./refills/whole_lines { orders_to_try }
 import ./sessions { line_for, read_sessions }
 import ./shop { Amount, BulkPrice, Bundle, Coupon, Gift, Money, Product, Quantity }
 

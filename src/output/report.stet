@@ -2,7 +2,7 @@
 import unicode
 import /src/basket { Basket }
 import /src/legacy { Bill }
-import /src/orders { tries_every_order }
+import /src/refills/whole_lines { tries_every_order }
 import /src/replay { Finding, unequal_twins }
 import /src/sessions { line_for }
 import /src/verdicts { Verdict }
