@@ -177,20 +177,3 @@ fn bill_refill(store: Store, changes: [Change]) -> Bill {
   cart.apply_all(changes)
   cart.bill()
 }
-
-// The step since which the carts have disagreed, if they still did at checkout.
-pub fn Finding.parting_step(self) -> Step? {
-  last_agreement = @trail.find_last_where(each => is_same_deal(each.old_bill, each.new_bill))
-  @trail.get((last_agreement else -1) + 1)?.step
-}
-
-// Finds sessions that ended with one basket, but didn't all get the same deal from the old cart.
-// Each group lists positions in `findings`.
-pub fn unequal_twins(findings: [Finding]) -> List<List<Int>> {
-  var by_basket = Map<Basket, List<Int>>()
-  for at, finding in findings { by_basket.get_or_insert(finding.basket, []).push(at) }
-
-  by_basket.values().filter(
-    group => group.any(at => not is_same_deal(findings[at].old_bill, findings[group[0]].old_bill))
-  )
-}

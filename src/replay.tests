@@ -20,7 +20,7 @@ pub fn replayed(lines: Str, shop: Shop = tea_shop()) -> Finding {
 
 test "the carts agree where no promotions compete" {
   finding = replayed(each("", "add 1 MUG, add 1 TEA, coupon TENOFF", "add 2 HONEY"))
-  expect finding.verdict == :agree and finding.parting_step() is none
+  expect finding.verdict == :agree
 }
 
 // Python and Stet each sort their own gifts. If they sorted differently, that would be a mismatch.
@@ -35,18 +35,6 @@ test "the carts agree on gifts that repeat, or whose names aren't all capitals" 
 
   finding = replayed("add 1 POT, add 1 MUG, add 2 HONEY", shop)
   expect finding.verdict == :agree and finding.old_bill.gifts.size == 9
-}
-
-test "one total that's reached by other discounts is no mismatch, and no history" {
-  var shop = tea_shop()
-  shop.coupons[0].off = :amount(1)
-  findings = ["coupon FIVER, coupon TENOFF", "coupon TENOFF, coupon FIVER"].map(
-    coupons => replayed("add 4 MUG, {coupons}", shop)
-  )
-  expect findings[0].old_bill != findings[0].new_bill
-    and findings[0].old_bill != findings[1].old_bill
-  expect findings.all(finding => finding.verdict == :agree and finding.parting_step() is none)
-  expect unequal_twins(findings).is_empty()
 }
 
 test "rounding and the minimum spend are ordinary mismatches" {
@@ -81,9 +69,7 @@ test "what a removal or a bulk price leaves behind is history" {
 expect replayed("add 2 HONEY, remove 1 HONEY, coupon TENOFF").verdict == :both
 
 test "a mismatch that heals before checkout doesn't count" {
-  healed = "add 2 HONEY, remove 1 HONEY, remove 1 HONEY"
-  expect replayed(healed).verdict == :agree
-  expect replayed("{healed}, add 3 MUG, coupon FIVER").parting_step()?.line_number == 6
+  expect replayed("add 2 HONEY, remove 1 HONEY, remove 1 HONEY").verdict == :agree
 }
 
 test "history is found in a basket that has too many orders to try" {
@@ -146,26 +132,6 @@ test "a shopper was lucky if a bundle could have attached before a bulk price" {
 expect replayed("add 1 TEA, remove 2 TEA") fails RefusedStep {
   refusal: :not_in_cart,
   step: Step { line_number: 3, .. },
-}
-
-test "twins have the same basket and coupons, and different deals" {
-  findings = [
-    "add 1 HONEY",
-    "add 1 MUG",
-    "add 1 HONEY, coupon TENOFF",
-    "add 2 honey, remove 1 honey",
-    "add 2 MUG, remove 1 MUG",
-  ].map(lines => replayed(lines))
-  expect unequal_twins(findings) == [[0, 3]]
-}
-
-test "twins are listed together if any one of them got another deal" {
-  odd_one = each(0..3)
-  findings = List.filled_by(
-    3,
-    at => replayed(if at == odd_one { "add 3 HONEY, remove 2 HONEY" } else { "add 1 HONEY" }),
-  )
-  expect unequal_twins(findings) == [[0, 1, 2]]
 }
 
 // Leaves out the changes that a cart would refuse.

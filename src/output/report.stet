@@ -3,9 +3,9 @@ import unicode
 import /src/basket { Basket }
 import /src/legacy { Bill }
 import /src/refills/whole_lines { tries_every_order }
-import /src/replay { Finding, unequal_twins }
-import /src/sessions { line_for }
-import /src/verdicts { Verdict }
+import /src/replay { Finding }
+import /src/sessions { Step, line_for }
+import /src/verdicts { Verdict, is_same_deal }
 import ./wording { deal, free, indented, section, summary }
 
 table heading(verdict: Verdict) -> Str {
@@ -36,11 +36,17 @@ fn entry(finding: Finding) -> Text {
 
   var text = "{finding.name}: {contents(finding.basket)}\n"
   text += indented(unicode.format_table(rows, [:left, :right]))
-  if finding.parting_step() is some(step) {
+  if parting_step(finding) is some(step) {
     text += "  The carts disagree from line {step.line_number} on: {line_for(step.change)}\n"
   }
 
   text + "  {evidence(finding)}\n"
+}
+
+// The step since which the carts have disagreed, if they still did at checkout.
+fn parting_step(finding: Finding) -> Step? {
+  last_agreement = finding.trail.find_last_where(each => is_same_deal(each.old_bill, each.new_bill))
+  finding.trail.get((last_agreement else -1) + 1)?.step
 }
 
 fn evidence(finding: Finding) -> Text {
@@ -60,6 +66,17 @@ fn bill_row(label: Str, bill: Bill) -> List<Text> {
   reasons =
     bill.discounts.map(discount => "{discount.promotion.name} -{discount.amount}") + free(bill)
   [label, "{bill.total}", reasons.join(", ")]
+}
+
+// Finds sessions that ended with one basket, but didn't all get the same deal from the old cart.
+// Each group lists positions in `findings`.
+fn unequal_twins(findings: [Finding]) -> List<List<Int>> {
+  var by_basket = Map<Basket, List<Int>>()
+  for at, finding in findings { by_basket.get_or_insert(finding.basket, []).push(at) }
+
+  by_basket.values().filter(
+    group => group.any(at => not is_same_deal(findings[at].old_bill, findings[group[0]].old_bill))
+  )
 }
 
 fn twins_entry(findings: [Finding], group: [Int]) -> Text {

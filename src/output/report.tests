@@ -1,6 +1,7 @@
 import server/scenarios { CommandResult }
-import /src/helpers { shop_with_pairs }
+import /src/helpers { shop_with_pairs, tea_shop }
 import /src/main { run_cart, run_on_files }
+import /src/replay { replayed }
 import /src/shop { BulkPrice, Coupon, Product, Shop }
 
 with scenarios
@@ -133,4 +134,46 @@ test "a refill that would pass the limit on a subtotal is neither counted nor sh
 
     """
   expect run_cart("", input, shop) == CommandResult { exit_code: 1, stdout: expected }
+}
+
+test "carts that agree never parted" {
+  expect parting_step(replayed(each("", "add 1 MUG, add 1 TEA, coupon TENOFF", "add 2 HONEY")))
+    is none
+}
+
+test "the carts didn't part at a mismatch that healed" {
+  healed = "add 2 HONEY, remove 1 HONEY, remove 1 HONEY"
+  expect parting_step(replayed("{healed}, add 3 MUG, coupon FIVER"))?.line_number == 6
+}
+
+test "one total that's reached by other discounts is no mismatch, and no history" {
+  var shop = tea_shop()
+  shop.coupons[0].off = :amount(1)
+  findings = ["coupon FIVER, coupon TENOFF", "coupon TENOFF, coupon FIVER"].map(
+    coupons => replayed("add 4 MUG, {coupons}", shop)
+  )
+  expect findings[0].old_bill != findings[0].new_bill
+    and findings[0].old_bill != findings[1].old_bill
+  expect findings.all(finding => finding.verdict == :agree and parting_step(finding) is none)
+  expect unequal_twins(findings).is_empty()
+}
+
+test "twins have the same basket and coupons, and different deals" {
+  findings = [
+    "add 1 HONEY",
+    "add 1 MUG",
+    "add 1 HONEY, coupon TENOFF",
+    "add 2 honey, remove 1 honey",
+    "add 2 MUG, remove 1 MUG",
+  ].map(lines => replayed(lines))
+  expect unequal_twins(findings) == [[0, 3]]
+}
+
+test "twins are listed together if any one of them got another deal" {
+  odd_one = each(0..3)
+  findings = List.filled_by(
+    3,
+    at => replayed(if at == odd_one { "add 3 HONEY, remove 2 HONEY" } else { "add 1 HONEY" }),
+  )
+  expect unequal_twins(findings) == [[0, 1, 2]]
 }
