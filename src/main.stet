@@ -6,12 +6,13 @@
 import cli
 import io
 import system
+import ./finding { Finding }
 import ./legacy { Refusal, Store }
 import ./output/cost_tables { cost_tables }
 import ./output/costs_csv { costs_csv }
 import ./output/details { details }
 import ./output/report { report }
-import ./replay { Finding, replay }
+import ./replay { replay }
 import ./sessions { Session, line_for, read_sessions }
 import ./shop { Shop }
 import ./tallies { largest_figure }

@@ -1,8 +1,12 @@
 import random
+import ./cart { Cart }
+import ./checkout { RefusedStep }
+import ./costs { Costs }
 import ./helpers { Move, ShopSketch, WideMove, WideSketch, shop_with_pairs, tea_shop }
+import ./legacy { Bill, Change, OldCart }
 import ./refills/whole_lines { orders_to_try }
-import ./sessions { line_for, read_sessions }
-import ./shop { Amount, BulkPrice, Bundle, Coupon, Gift, Money, Product, Quantity }
+import ./sessions { Step, line_for, read_sessions }
+import ./shop { Amount, BulkPrice, Coupon, Gift, Money, Name, Product, Quantity }
 
 // A shop, with the old code's copy of it.
 pub type OpenShop { shop: Shop, store: Store }
@@ -34,7 +38,7 @@ test "the carts agree on gifts that repeat, or whose names aren't all capitals" 
   }
 
   finding = replayed("add 1 POT, add 1 MUG, add 2 HONEY", shop)
-  expect finding.verdict == :agree and finding.old_bill.gifts.size == 9
+  expect finding.verdict == :agree and finding.checkout.old_bill.gifts.size == 9
 }
 
 test "rounding and the minimum spend are ordinary mismatches" {
@@ -49,7 +53,7 @@ test "the order of arrival is history, for the lucky shopper too" {
 
   lucky = replayed("add 1 POT, add 2 TEA, add 1 MUG")
   expect lucky.verdict == :history and lucky.witness?.bill.total == 40.50
-  expect lucky.old_bill == lucky.new_bill
+  expect lucky.checkout.old_bill == lucky.checkout.new_bill
 }
 
 test "what a removal or a bulk price leaves behind is history" {
@@ -63,7 +67,7 @@ test "what a removal or a bulk price leaves behind is history" {
   finding = replayed(lines)
   expect finding.verdict == :history
     and (finding.refills_that_differ, finding.refills_tried) == counts
-  expect finding.witness?.bill == finding.new_bill
+  expect finding.witness?.bill == finding.checkout.new_bill
 }
 
 expect replayed("add 2 HONEY, remove 1 HONEY, coupon TENOFF").verdict == :both
@@ -85,10 +89,10 @@ const spoons = ", add 7 SPOON"
 test "a mismatch isn't ordinary if picking up a bundle at a time avoids it" {
   more = each("", spoons)
   lucky = replayed("add 1 MUG, add 1 TEA, add 1 MUG, add 1 TEA{more}", shop_with_pairs())
-  expect lucky.old_bill == lucky.new_bill
+  expect lucky.checkout.old_bill == lucky.checkout.new_bill
 
   unlucky = replayed("add 2 MUG, add 2 TEA{more}", shop_with_pairs())
-  expect unlucky.verdict == :history and unlucky.witness?.bill == lucky.old_bill
+  expect unlucky.verdict == :history and unlucky.witness?.bill == lucky.checkout.old_bill
 }
 
 test "a bundle isn't lost to a lower one inside it, however the shop lists its goods" {
@@ -96,7 +100,7 @@ test "a bundle isn't lost to a lower one inside it, however the shop lists its g
   goods: List<(Name, Quantity)> = [("MUG", 2), ("TEA", 1)]
   shop.bundles[1].goods = Map.of_pairs(each(goods, goods.reversed()))
   finding = replayed("add 4 MUG, add 2 TEA" + each("", spoons), shop)
-  expect finding.verdict == :history and finding.witness?.bill == finding.new_bill
+  expect finding.verdict == :history and finding.witness?.bill == finding.checkout.new_bill
 }
 
 test "a large basket's mismatch isn't ordinary if another order of its coupons avoids it" {
@@ -105,10 +109,10 @@ test "a large basket's mismatch isn't ordinary if another order of its coupons a
   shop.coupons.push(Coupon { code: "ONE", off: :amount(1) })
   goods = "add 4 MUG, add 1 POT, add 10 SPOON"
   lucky = replayed("{goods}, coupon HALF, coupon TENOFF, coupon FIVER, coupon ONE", shop)
-  expect lucky.old_bill == lucky.new_bill
+  expect lucky.checkout.old_bill == lucky.checkout.new_bill
 
   unlucky = replayed("{goods}, coupon ONE, coupon FIVER, coupon TENOFF, coupon HALF", shop)
-  expect unlucky.verdict == :history and unlucky.witness?.bill == lucky.old_bill
+  expect unlucky.verdict == :history and unlucky.witness?.bill == lucky.checkout.old_bill
 }
 
 test "a shopper was lucky if a lower bundle could have taken the units first" {
@@ -116,16 +120,17 @@ test "a shopper was lucky if a lower bundle could have taken the units first" {
   shop.bundles[1].priority = -1
   more = each("", spoons)
   unlucky = replayed("add 1 MUG, add 1 TEA, add 1 MUG, add 1 TEA{more}", shop)
-  expect unlucky.old_bill.total != unlucky.new_bill.total
+  expect unlucky.checkout.old_bill.total != unlucky.checkout.new_bill.total
 
   lucky = replayed("add 2 MUG, add 2 TEA{more}", shop)
-  expect lucky.verdict == :history and lucky.witness?.bill == unlucky.old_bill
+  expect lucky.verdict == :history and lucky.witness?.bill == unlucky.checkout.old_bill
 }
 
 test "a shopper was lucky if a bundle could have attached before a bulk price" {
   (teas, total): (Int, Money) = each((5, 28), (6, 32))
   finding = replayed("add 1 MUG, add {teas} TEA")
-  expect finding.old_bill == finding.new_bill and finding.old_bill.total == total
+  expect finding.checkout.old_bill == finding.checkout.new_bill
+    and finding.checkout.old_bill.total == total
   expect finding.verdict == :history and finding.witness?.bill.total == total - 0.50
 }
 
@@ -182,13 +187,13 @@ pub fn OpenShop.old_bills_for(self, refills: [Refill], basket: Basket) -> List<B
 // Fills the old cart itself, with the session's changes and with each refill, and checks all that
 // the finding says about those.
 fn OpenShop.check_against_old_cart(self, changes: [Change], finding: Finding) {
-  expect finding.old_bill == @old_cart_after(@accepted(changes)).bill()
+  expect finding.checkout.old_bill == @old_cart_after(@accepted(changes)).bill()
 
-  refills = refills_to_try(@shop, finding.basket, finding.receipt)
+  refills = refills_to_try(@shop, finding.checkout.basket, finding.checkout.receipt)
   expect Set.of(refills).size == refills.size
-  check_whole_lines_come_first(refills, finding.basket)
+  check_whole_lines_come_first(refills, finding.checkout.basket)
 
-  bills = @old_bills_for(refills, finding.basket)
+  bills = @old_bills_for(refills, finding.checkout.basket)
   check_counts_and_verdict(finding, bills)
   check_costs_and_their_causes(finding, bills)
 }
@@ -204,12 +209,12 @@ fn deal(bill: Bill) -> (Amount, List<Name>) { (bill.total, bill.gifts.sorted()) 
 
 // This follows the table of verdicts in README.md.
 pub fn check_counts_and_verdict(finding: Finding, refill_bills: [Bill]) {
-  old_deal = deal(finding.old_bill)
+  old_deal = deal(finding.checkout.old_bill)
   deals = refill_bills.map(bill => deal(bill))
   differing = deals.count(each => each != old_deal)
   expect (finding.refills_that_differ, finding.refills_tried) == (differing, deals.size)
   expect finding.verdict
-    == match (differing > 0, (deals + [old_deal]).has(deal(finding.new_bill))) {
+    == match (differing > 0, (deals + [old_deal]).has(deal(finding.checkout.new_bill))) {
       (false, true) => :agree
       (false, false) => :ordinary
       (true, true) => :history
@@ -219,9 +224,10 @@ pub fn check_counts_and_verdict(finding: Finding, refill_bills: [Bill]) {
 
 pub fn check_costs_and_their_causes(finding: Finding, refill_bills: [Bill]) {
   costs = finding.costs
-  expect costs == Costs.of(finding.verdict, finding.old_bill, finding.new_bill, refill_bills)
+  expect costs
+    == Costs.of(finding.verdict, finding.checkout.old_bill, finding.checkout.new_bill, refill_bills)
   expect (costs.history + costs.ordinary).sum(cost => cost.amount)
-    == finding.old_bill.total - finding.new_bill.total
+    == finding.checkout.old_bill.total - finding.checkout.new_bill.total
   expect costs.history.is_empty() or finding.verdict.depends_on_history
   expect costs.gifts.is_empty() or finding.verdict.depends_on_history
   expect costs.ordinary.is_empty() or finding.verdict.is_ordinary_mismatch
@@ -232,10 +238,11 @@ fn OpenShop.check_witness_replays(self, finding: Finding) {
   witness = finding.witness else return
 
   other = @replay_lines(witness.refill.map(change => line_for(change)).join(","))
-  expect other.basket == finding.basket and other.receipt == finding.receipt
-  expect other.old_bill == witness.bill
-  expect (other.old_bill.total, other.old_bill.gifts)
-    != (finding.old_bill.total, finding.old_bill.gifts)
+  expect other.checkout.basket == finding.checkout.basket
+    and other.checkout.receipt == finding.checkout.receipt
+  expect other.checkout.old_bill == witness.bill
+  expect (other.checkout.old_bill.total, other.checkout.old_bill.gifts)
+    != (finding.checkout.old_bill.total, finding.checkout.old_bill.gifts)
 }
 
 test "a witness can be replayed, to the same basket and new bill, and another old one" (
@@ -262,7 +269,7 @@ test "sampled orders give a true verdict and witness too" (
   open = OpenShop(sketch.shop())
   changes = open.widened(moves.map(move => move.change()))
   finding = open.replay_accepted(changes)
-  entries = finding.basket.lines.size + finding.basket.coupons.size
+  entries = finding.checkout.basket.lines.size + finding.checkout.basket.coupons.size
   expect entries > 6 and orders_to_try(entries).size == 2 * entries
   open.check_against_old_cart(changes, finding)
   open.check_witness_replays(finding)
@@ -309,15 +316,15 @@ fn changes_for(shop: Shop, units: [Units], is_entered: [Bool]) -> List<Change> {
 
 // Whether the basket meets one of the three faults that the old cart marks as ORDINARY.
 fn meets_an_ordinary_fault(shop: Shop, finding: Finding) -> Bool {
-  subtotal = finding.receipt.subtotal()
-  var to_pay = (subtotal - finding.receipt.bundles.sum(use => use.saving)).units
-  for use in finding.receipt.coupons {
+  subtotal = finding.checkout.receipt.subtotal()
+  var to_pay = (subtotal - finding.checkout.receipt.bundles.sum(use => use.saving)).units
+  for use in finding.checkout.receipt.coupons {
     if use.coupon.off is :percent(percent) and to_pay * percent % 100 >= 50 { return true }
     to_pay -= use.saving.units
   }
 
   usable = shop.coupons.filter(
-    coupon => finding.basket.coupons.has(coupon.code) and coupon.min_spend <= subtotal
+    coupon => finding.checkout.basket.coupons.has(coupon.code) and coupon.min_spend <= subtotal
   )
   groups = usable.filter_map(coupon => coupon.group)
   usable.any(coupon => coupon.min_spend == subtotal) or Set.of(groups).size < groups.size
@@ -355,8 +362,9 @@ test "shoppers who add the same goods and get different deals are all told that 
 
   open = OpenShop(shop)
   by_line = open.replay_accepted(changes_for(shop, units, []))
-  var by_unit =
-    by_line.basket.lines.flat_map(line => List.filled(line.quantity, Change.add(line.sku, 1)))
+  var by_unit = by_line.checkout.basket.lines.flat_map(
+    line => List.filled(line.quantity, Change.add(line.sku, 1))
+  )
   var findings: List<Finding> = [by_line], rng = random.new(seed)
   for _ in 0..5 {
     rng.shuffle(edit by_unit)
@@ -364,7 +372,9 @@ test "shoppers who add the same goods and get different deals are all told that 
   }
 
   expect findings.all(finding => finding.verdict.depends_on_history)
-    or findings.all(finding => finding.old_bill.total == findings[0].old_bill.total)
+    or findings.all(
+      finding => finding.checkout.old_bill.total == findings[0].checkout.old_bill.total
+    )
 }
 
 test "no price or quantity is large enough to crash a replay" (
@@ -384,7 +394,8 @@ test "no price or quantity is large enough to crash a replay" (
   })
 
   finding = OpenShop(shop).replay_accepted(changes)
-  expect finding.new_bill.total == finding.receipt.rows.sum(row => row.line.cost() - row.discount)
+  expect finding.checkout.new_bill.total
+    == finding.checkout.receipt.rows.sum(row => row.line.cost() - row.discount)
 }
 
 test "a refill is left out if part of a line costs more than a cart can count" {
@@ -406,6 +417,6 @@ test "the largest subtotal is priced to the cent" {
   var shop = tea_shop()
   shop.products[1].price = Money.units(Int.max_value() - 450)
   finding = replayed("add 1 MUG, add 1 TEA, coupon TENOFF", shop)
-  expect finding.receipt.subtotal().units == Int.max_value()
-  expect finding.verdict == :agree and finding.new_bill.total == 10.80
+  expect finding.checkout.receipt.subtotal().units == Int.max_value()
+  expect finding.verdict == :agree and finding.checkout.new_bill.total == 10.80
 }

@@ -169,7 +169,7 @@ test "a small basket's verdict and costs follow from every way of adding it, in 
 
   open = OpenShop(shop)
   finding = open.replay_accepted(changes)
-  bills = open.old_bills_for(ways_to_add(finding.basket), finding.basket)
+  bills = open.old_bills_for(ways_to_add(finding.checkout.basket), finding.checkout.basket)
   check_counts_and_verdict(finding, bills)
   check_costs_and_their_causes(finding, bills)
 }

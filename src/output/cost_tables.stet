@@ -1,7 +1,7 @@
 // What --costs prints.
 import unicode
 import /src/costs { Cost, Costs }
-import /src/replay { Finding }
+import /src/finding { Finding }
 import /src/tallies { Mischarge, Totals, tally_gifts, tally_promotions }
 import ./wording { indented, section, summary }
 

@@ -1,7 +1,7 @@
 // What --costs-csv prints.
 import csv
 import /src/costs { Cost, UnearnedGift }
-import /src/replay { Finding }
+import /src/finding { Finding }
 
 // Has a row for each amount, and for each product with unearned gifts.
 pub fn costs_csv(findings: [Finding]) -> Text {

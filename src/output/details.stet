@@ -1,7 +1,7 @@
 // What --details prints.
 import unicode
+import /src/finding { Finding }
 import /src/pricing { Receipt }
-import /src/replay { Finding }
 import /src/sessions { line_for }
 import /src/verdicts { is_same_deal }
 import ./wording { deal, indented, section }
@@ -11,14 +11,14 @@ pub fn details(findings: [Finding]) -> Text {
   section(
     "Step by step",
     findings.map(
-      finding => "{finding.name}\n{trail_table(finding)}\n{receipt_table(finding.receipt)}"
+      finding => "{finding.name}\n{trail_table(finding)}\n{receipt_table(finding.checkout.receipt)}"
     ),
   )
 }
 
 fn trail_table(finding: Finding) -> Text {
   var rows: List<List<Text>> = [["line", "step", "old", "new"]]
-  for after in finding.trail {
+  for after in finding.checkout.trail {
     rows.push([
       "{after.step.line_number}",
       line_for(after.step.change),

@@ -1,9 +1,10 @@
 // The report: the sessions that don't agree, by verdict, and then those that had one basket.
 import unicode
 import /src/basket { Basket }
+import /src/checkout { Comparison }
+import /src/finding { Finding }
 import /src/legacy { Bill }
 import /src/refills/whole_lines { tries_every_order }
-import /src/replay { Finding }
 import /src/sessions { Step, line_for }
 import /src/verdicts { Verdict, is_same_deal }
 import ./wording { deal, free, indented, section, summary }
@@ -29,14 +30,14 @@ pub fn report(findings: [Finding]) -> Text {
 
 fn entry(finding: Finding) -> Text {
   var rows: List<List<Text>> = [
-    bill_row("old", finding.old_bill),
-    bill_row("new", finding.new_bill),
+    bill_row("old", finding.checkout.old_bill),
+    bill_row("new", finding.checkout.new_bill),
   ]
   if finding.witness is some(witness) { rows.push(bill_row("old, refilled", witness.bill)) }
 
-  var text = "{finding.name}: {contents(finding.basket)}\n"
+  var text = "{finding.name}: {contents(finding.checkout.basket)}\n"
   text += indented(unicode.format_table(rows, [:left, :right]))
-  if parting_step(finding) is some(step) {
+  if parting_step(finding.checkout.trail) is some(step) {
     text += "  The carts disagree from line {step.line_number} on: {line_for(step.change)}\n"
   }
 
@@ -44,13 +45,13 @@ fn entry(finding: Finding) -> Text {
 }
 
 // The step since which the carts have disagreed, if they still did at checkout.
-fn parting_step(finding: Finding) -> Step? {
-  last_agreement = finding.trail.find_last_where(each => is_same_deal(each.old_bill, each.new_bill))
-  finding.trail.get((last_agreement else -1) + 1)?.step
+fn parting_step(trail: [Comparison]) -> Step? {
+  last_agreement = trail.find_last_where(each => is_same_deal(each.old_bill, each.new_bill))
+  trail.get((last_agreement else -1) + 1)?.step
 }
 
 fn evidence(finding: Finding) -> Text {
-  orders = if tries_every_order(finding.basket.entries()) {
+  orders = if tries_every_order(finding.checkout.basket.entries()) {
     "orders tried"
   } else {
     "sampled orders"
@@ -72,24 +73,28 @@ fn bill_row(label: Str, bill: Bill) -> List<Text> {
 // Each group lists positions in `findings`.
 fn unequal_twins(findings: [Finding]) -> List<List<Int>> {
   var by_basket = Map<Basket, List<Int>>()
-  for at, finding in findings { by_basket.get_or_insert(finding.basket, []).push(at) }
+  for at, finding in findings {
+    by_basket.get_or_insert(finding.checkout.basket, []).push(at)
+  }
 
   by_basket.values().filter(
-    group => group.any(at => not is_same_deal(findings[at].old_bill, findings[group[0]].old_bill))
+    group => group.any(
+      at => not is_same_deal(findings[at].checkout.old_bill, findings[group[0]].checkout.old_bill)
+    )
   )
 }
 
 fn twins_entry(findings: [Finding], group: [Int]) -> Text {
   var names_by_deal = Map<Text, List<Text>>()
   for at in group {
-    names_by_deal.get_or_insert(deal(findings[at].old_bill), []).push(findings[at].name)
+    names_by_deal.get_or_insert(deal(findings[at].checkout.old_bill), []).push(findings[at].name)
   }
 
   first = findings[group[0]]
   var rows = List<List<Text>>()
   for old_deal, names in names_by_deal { rows.push(["old", old_deal, names.join(", ")]) }
-  rows.push(["new", deal(first.new_bill), "everyone"])
-  "{contents(first.basket)}\n" + indented(unicode.format_table(rows, []))
+  rows.push(["new", deal(first.checkout.new_bill), "everyone"])
+  "{contents(first.checkout.basket)}\n" + indented(unicode.format_table(rows, []))
 }
 
 fn contents(basket: Basket) -> Text {

@@ -137,13 +137,13 @@ test "a refill that would pass the limit on a subtotal is neither counted nor sh
 }
 
 test "carts that agree never parted" {
-  expect parting_step(replayed(each("", "add 1 MUG, add 1 TEA, coupon TENOFF", "add 2 HONEY")))
-    is none
+  finding = replayed(each("", "add 1 MUG, add 1 TEA, coupon TENOFF", "add 2 HONEY"))
+  expect parting_step(finding.checkout.trail) is none
 }
 
 test "the carts didn't part at a mismatch that healed" {
-  healed = "add 2 HONEY, remove 1 HONEY, remove 1 HONEY"
-  expect parting_step(replayed("{healed}, add 3 MUG, coupon FIVER"))?.line_number == 6
+  finding = replayed("add 2 HONEY, remove 1 HONEY, remove 1 HONEY, add 3 MUG, coupon FIVER")
+  expect parting_step(finding.checkout.trail)?.line_number == 6
 }
 
 test "one total that's reached by other discounts is no mismatch, and no history" {
@@ -152,9 +152,11 @@ test "one total that's reached by other discounts is no mismatch, and no history
   findings = ["coupon FIVER, coupon TENOFF", "coupon TENOFF, coupon FIVER"].map(
     coupons => replayed("add 4 MUG, {coupons}", shop)
   )
-  expect findings[0].old_bill != findings[0].new_bill
-    and findings[0].old_bill != findings[1].old_bill
-  expect findings.all(finding => finding.verdict == :agree and parting_step(finding) is none)
+  expect findings[0].checkout.old_bill != findings[0].checkout.new_bill
+    and findings[0].checkout.old_bill != findings[1].checkout.old_bill
+  expect findings.all(
+    finding => finding.verdict == :agree and parting_step(finding.checkout.trail) is none
+  )
   expect unequal_twins(findings).is_empty()
 }
 

@@ -1,6 +1,6 @@
 // The words and layout that several kinds of output share.
+import /src/finding { Finding }
 import /src/legacy { Bill }
-import /src/replay { Finding }
 import /src/verdicts { Verdict }
 
 // A section with no entries is left out.
