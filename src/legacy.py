@@ -1,5 +1,6 @@
 """The Python side of legacy.stet. It only translates between Stet's values and the old cart's."""
 from decimal import Decimal
+from functools import cache
 
 from old_shop import cart, items
 from stet import Bill, Change, Discount, Kind, Line, Promotion, Reduction, Refusal, RepeatedSku
@@ -48,8 +49,9 @@ def to_coupon(coupon):
             return cart.Coupon(coupon.code, to_cents(coupon.min_spend), amount=to_cents(amount))
 
 
-def to_discount(kind, name, amount):
-    return Discount(Promotion(KINDS[kind], name), to_money(amount))
+@cache  # A basket's many refills name the same promotions.
+def to_promotion(kind, name):
+    return Promotion(KINDS[kind], name)
 
 
 def to_lines(held):
@@ -115,10 +117,10 @@ class OldCart:
             self.apply(change)
 
     def bill(self):
-        total, discounts = self.cart.bill()
+        total, taken = self.cart.bill()
         return Bill(
             to_money(total),
-            [to_discount(*discount) for discount in discounts],
+            [Discount(to_promotion(kind, name), to_money(cents)) for kind, name, cents in taken],
             sorted(gift.sku for gift in self.cart.gifts),
         )
 
