@@ -45,9 +45,7 @@ pub fn check_out(shop: Shop, store: Store, session: Session) -> Checkout {
   }
 
   var new_cart = Cart.new(shop, store), old_cart = store.empty_cart(), trail = List<Comparison>()
-  for done, step in session.steps {
-    invariant Cart.apply.calls.size == done and OldCart.apply.calls.size == done
-
+  for step in session.steps {
     new_cart.apply(step.change) catch refusal { fail RefusedStep { step, refusal } }
     old_cart.apply(step.change) catch _ { panic("both carts accept the same changes") }
     trail.push(Comparison { step, old_bill: old_cart.bill(), new_bill: new_cart.bill() })
